@@ -1,0 +1,179 @@
+// Reads an engineer's description of the firmware. Each line is one of these, in any order:
+//
+//   modes MODE...
+//   function NAME BYTES [align BYTES]
+//   call CALLER -> CALLEE... [in MODE...]
+//   start NAME [in MODE...]
+//   interrupt NAME priority NUMBER [in MODE...]
+import bitset { BitSet }
+import ./firmware { Alignment, ByteCount, Call, Firmware, Function, FunctionId, Level, Mode }
+
+pub data BadLine { line_number: Int, problem: Problem }
+pub data NothingRuns {}
+
+pub type Problem =
+  | not_utf8
+  | unknown_keyword(Text)
+  | expected(Text)
+  | bad_name(Text)
+  | bad_size(Text)
+  | bad_alignment(Text)
+  | bad_priority(Text)
+  | declared_twice(Text)
+  | unknown_function(Text)
+  | unknown_mode(Text)
+
+BadLine is Shown {
+  fn text(self) -> Text {
+    reason = match @problem {
+      :not_utf8 => "this isn't UTF-8"
+      :unknown_keyword(word) => "`{word}` isn't one of {keywords}"
+      :expected(form) => "expected `{form}`"
+      :bad_name(word) => "`{word}` can't be a name: use letters, digits and _ . : $, and not `in`"
+      :bad_size(word) => "`{word}` isn't a size from 0 to 2^32"
+      :bad_alignment(word) => "`{word}` isn't a power of two from 1 to 2^32"
+      :bad_priority(word) => "`{word}` isn't a priority from 1 to 2^63 - 1"
+      :declared_twice(what) => "{what} is declared twice"
+      :unknown_function(name) => "function `{name}` isn't declared"
+      :unknown_mode(name) => "mode `{name}` isn't declared"
+    }
+
+    "line {@line_number}: {reason}"
+  }
+}
+
+NothingRuns is Shown {
+  fn text(self) -> Text { "nothing can run: add a `start` or an `interrupt` line" }
+}
+
+const keywords = "modes, function, call, start or interrupt"
+const name_characters = ascii_set_where(c => c.is_letter() or c.is_digit() or "_.:$".has(c))
+
+// The name of the one mode of a description that declares none.
+const default_mode = "default"
+
+type Draft {
+  mode_ids: Map<Text, Mode> = Map(),
+  function_ids: Map<Text, FunctionId> = Map(),
+  functions: List<Function> = [],
+  entries_by_priority: Map<Int, List<Call>> = Map(),
+}
+
+pub fn read(input: [u8]) -> Firmware {
+  // Names are declared in a pass of their own, so that a line can use one that comes later.
+  var draft = Draft {}
+  for_each_line(input, words => draft.declare(words))
+  if draft.mode_ids.is_empty() { draft.mode_ids[default_mode] = 0 }
+  for_each_line(input, words => draft.connect(words))
+
+  if draft.entries_by_priority.is_empty() { fail NothingRuns {} }
+  levels = draft.entries_by_priority.map((priority, entries) => Level { priority, entries })
+  Firmware(draft.mode_ids.keys(), take draft.functions, levels)
+}
+
+// Passes on the words of each line that has any, and adds the line's number to a failure.
+fn for_each_line(input: [u8], handle: fn([Str]) fails Problem) {
+  var line_number = 0
+  for line in (input.strip_prefix("\u{feff}") else input).split('\n') {
+    line_number += 1
+    (code, _comment) = line.cut('#')
+    text = code.utf8() else fail BadLine { line_number, problem: :not_utf8 }
+    words = text.words().list()
+    if words.is_empty() { continue }
+    handle(words) catch problem { fail BadLine { line_number, problem } }
+  }
+}
+
+fn Draft.declare(edit self, words: [Str]) {
+  match words {
+    ["modes"] => fail Problem.expected("modes MODE...")
+    ["modes", ..] => for name in words[1..] { add_name(edit @mode_ids, "mode", name) }
+    ["function", name, size] => @add_function(name, size, "1")
+    ["function", name, size, "align", alignment] => @add_function(name, size, alignment)
+    ["function", ..] => fail Problem.expected("function NAME BYTES [align BYTES]")
+    ["call" | "start" | "interrupt", ..] => {}
+    else => fail Problem.unknown_keyword(words[0])
+  }
+}
+
+fn Draft.connect(edit self, words: [Str]) {
+  if words[0] is not "call" | "start" | "interrupt" { return }
+
+  modes_at = words.find("in") else words.size
+  modes = @read_modes(words[modes_at..])
+  match words[..modes_at] {
+    ["call", caller, "->", _, ..] => @add_calls(caller, words[3..modes_at], modes)
+    ["call", ..] => fail Problem.expected("call CALLER -> CALLEE... [in MODE...]")
+    ["start", name] => @add_entry(name, 0, modes)
+    ["start", ..] => fail Problem.expected("start NAME [in MODE...]")
+    ["interrupt", name, "priority", priority] => @add_entry(name, read_priority(priority), modes)
+    else => fail Problem.expected("interrupt NAME priority NUMBER [in MODE...]")
+  }
+}
+
+fn Draft.add_function(edit self, name: Str, size: Str, alignment: Str) {
+  add_name(edit @function_ids, "function", name)
+  @functions.push(Function { name, size: read_size(size), alignment: read_alignment(alignment) })
+}
+
+fn Draft.add_calls(edit self, caller: Str, callees: [Str], modes: BitSet) {
+  caller_id = @function_id(caller)
+  for name in callees {
+    callee = @function_id(name)
+    @functions[caller_id].calls.push(Call { callee, modes })
+  }
+}
+
+fn Draft.add_entry(edit self, name: Str, priority: Int, modes: BitSet) {
+  callee = @function_id(name)
+  @entries_by_priority.get_or_insert(priority, []).push(Call { callee, modes })
+}
+
+fn Draft.function_id(self, name: Str) -> FunctionId {
+  @function_ids.get(name) else fail Problem.unknown_function(name)
+}
+
+// Reads the words from `in` onward. A line that has no `in` applies in every mode.
+fn Draft.read_modes(self, words: [Str]) -> BitSet {
+  if words.is_empty() { return BitSet.new().complement(@mode_ids.size) }
+  if words.size == 1 { fail Problem.expected("in MODE...") }
+
+  var modes = BitSet.new()
+  for name in words[1..] {
+    modes.add(@mode_ids.get(name) else fail Problem.unknown_mode(name))
+  }
+
+  modes
+}
+
+// Gives the name the next id.
+fn add_name(edit ids: Map<Text, Size>, kind: Str, name: Str) {
+  if name == "in" or name.skip(0, name_characters) < name.size { fail Problem.bad_name(name) }
+  if ids.has(name) { fail Problem.declared_twice("{kind} `{name}`") }
+  id = ids.size
+  ids[name] = id
+}
+
+fn read_size(word: Str) -> ByteCount {
+  if parse_number(word) is some(number) and ByteCount.of(number) is some(size) { return size }
+  fail Problem.bad_size(word)
+}
+
+fn read_alignment(word: Str) -> Alignment {
+  if parse_number(word) is some(number) and Alignment.of(number) is some(alignment) {
+    if alignment.is_power_of_two() { return alignment }
+  }
+
+  fail Problem.bad_alignment(word)
+}
+
+fn read_priority(word: Str) -> Int {
+  if parse_number(word) is some(priority) and priority >= 1 { return priority }
+  fail Problem.bad_priority(word)
+}
+
+// Accepts decimal, or hexadecimal after 0x.
+fn parse_number(word: Str) -> Int? {
+  if word.strip_prefix("0x") is some(digits) { return digits.parse_digits(16) }
+  word.parse_digits(10)
+}

@@ -1,0 +1,87 @@
+// Returns the message that a description is refused with.
+fn refusal(text: Str) -> Text {
+  _ = read(text) catch e { return "{e}" }
+  "accepted"
+}
+
+fn show_calls(firmware: Firmware, calls: [Call]) -> Text {
+  calls.map(call => "{firmware.functions[call.callee].name} {call.modes.list()}").join(", ")
+}
+
+test "every kind of line is read, in any order" {
+  firmware = read("""
+    interrupt tick priority 0x10 in drive test  # A comment can follow a line.
+    start main
+    call main -> step tick in drive
+    call main -> step in park
+
+    function tick 0
+    function step 0x20 align 4
+    function main 8
+    modes drive park
+    modes test
+    """)
+
+  expect firmware.modes == ["drive", "park", "test"]
+  expect firmware.functions.map(f => "{f.name} {f.size} {f.alignment}")
+    == ["main 8 1", "step 32 4", "tick 0 1"]
+  expect show_calls(firmware, firmware.functions[0].calls) == "step [0], tick [0], step [1]"
+  expect firmware.levels.map(level => "{level.priority}: {show_calls(firmware, level.entries)}")
+    == ["0: main [0, 1, 2]", "16: tick [0, 2]"]
+}
+
+test "a description without modes has one" {
+  firmware = read("function main 1\nstart main")
+  expect firmware.modes.size == 1 and firmware.levels[0].entries[0].modes.list() == [0]
+}
+
+test "a byte-order mark, CR LF, tabs and a comment in Latin-1 are accepted" {
+  input = concat(["\u{feff}function\tmain 1\r\nstart main\r\n# Z", [0xfc], "ndung"])
+  expect read(input).functions[0].name == "main"
+  expect read([0xfc]) fails BadLine { line_number: 1, problem: :not_utf8 }
+}
+
+test "a function may have a keyword's name" {
+  expect refusal("function start 1\nfunction call 1\ncall start -> call\nstart start") == "accepted"
+}
+
+test "a mistake is refused with its line" {
+  (line, reason) = each(
+    ("funtion g 1", "`funtion` isn't one of {keywords}"),
+    ("modes", "expected `modes MODE...`"),
+    ("modes m", "mode `m` is declared twice"),
+    ("function f 1", "function `f` is declared twice"),
+    ("function g", "expected `function NAME BYTES [align BYTES]`"),
+    ("function g 1 in m", "expected `function NAME BYTES [align BYTES]`"),
+    ("function g() 1", "`g()` can't be a name: use letters, digits and _ . : $, and not `in`"),
+    ("function in 1", "`in` can't be a name: use letters, digits and _ . : $, and not `in`"),
+    ("function g -1", "`-1` isn't a size from 0 to 2^32"),
+    ("function g 0x", "`0x` isn't a size from 0 to 2^32"),
+    ("function g 0x100000001", "`0x100000001` isn't a size from 0 to 2^32"),
+    ("function g 99999999999999999999", "`99999999999999999999` isn't a size from 0 to 2^32"),
+    ("function g 1 align 0", "`0` isn't a power of two from 1 to 2^32"),
+    ("function g 1 align 6", "`6` isn't a power of two from 1 to 2^32"),
+    ("call f ->", "expected `call CALLER -> CALLEE... [in MODE...]`"),
+    ("call f -> in m", "expected `call CALLER -> CALLEE... [in MODE...]`"),
+    ("call f f", "expected `call CALLER -> CALLEE... [in MODE...]`"),
+    ("call f -> g", "function `g` isn't declared"),
+    ("call g -> f", "function `g` isn't declared"),
+    ("start f f", "expected `start NAME [in MODE...]`"),
+    ("start f in", "expected `in MODE...`"),
+    ("start f in m n", "mode `n` isn't declared"),
+    ("interrupt f", "expected `interrupt NAME priority NUMBER [in MODE...]`"),
+    ("interrupt f priority 0", "`0` isn't a priority from 1 to 2^63 - 1"),
+  )
+
+  expect refusal("modes m\n\nfunction f 1\n{line}\nstart f") == "line 4: {reason}"
+}
+
+test "a description in which nothing runs is refused" {
+  expect read(each("", "function f 1")) fails NothingRuns {}
+}
+
+test "a cycle is refused even if it can never run" {
+  declarations = "modes x y\nfunction a 1\nfunction b 1\nfunction main 1\nstart main\n"
+  expect refusal(declarations + "call a -> b in x\ncall b -> a in y")
+    == "recursion isn't allowed: a -> b -> a"
+}
