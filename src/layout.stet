@@ -1,0 +1,88 @@
+// Gives each function a frame for each level that can reach it, at the end of the longest path of
+// frames that can be active beneath it.
+import bitset { BitSet }
+import ./firmware { Firmware, Function, FunctionId }
+
+// `level` is a position in `Firmware.levels`.
+pub data FrameId { level: Size, function: FunctionId }
+
+pub data Frame {
+  address: Int,
+  modes: BitSet,  // The modes in which the frame can be active.
+}
+
+// The frames of one level. A function that the level can't reach has none.
+pub type Frames = Map<FunctionId, Frame>
+
+pub data Layout { levels: List<Frames> }
+
+pub fn Layout.frame(self, id: FrameId) -> read Frame? { @levels[id.level].get(id.function) }
+
+pub fn lay_out(firmware: Firmware) -> Layout {
+  // For each mode, the first address that's clear of the levels placed so far.
+  var floors = List.filled(firmware.modes.size, 0)
+  var levels = List<Frames>()
+  for level in 0..firmware.levels.size {
+    var frames = place_entries(firmware, level, floors)
+    place_callees(firmware, edit frames)
+    raise_floors(firmware, frames, edit floors)
+    levels.push(frames)
+  }
+
+  Layout { levels }
+}
+
+// An entry has to clear the lower levels only in the modes in which it can run.
+fn place_entries(firmware: Firmware, level: Size, floors: [Int]) -> Frames {
+  var frames = Frames()
+  for entry in firmware.levels[level].entries {
+    for mode in entry.modes.list() {
+      reserve(firmware, edit frames, entry.callee, BitSet.of([mode]), floors[mode])
+    }
+  }
+
+  frames
+}
+
+// Callers come first, so a frame has its final address and modes by the time that its turn comes.
+fn place_callees(firmware: Firmware, edit frames: Frames) {
+  for caller, function in firmware.functions {
+    frame = frames.get(caller) else continue
+    floor = frame.address + function.size
+    caller_modes = copy frame.modes
+    for call in function.calls {
+      if not call.modes.has_any(caller_modes) { continue }
+      var modes = copy call.modes
+      modes.retain_all(caller_modes)
+      reserve(firmware, edit frames, call.callee, modes, floor)
+    }
+  }
+}
+
+// Makes sure that the function has a frame that's active in these modes and isn't below the floor.
+fn reserve(
+  firmware: Firmware,
+  edit frames: Frames,
+  function: FunctionId,
+  modes: BitSet,
+  floor: Int,
+) {
+  address = first_fit(firmware.functions[function], floor)
+  edit frame = frames.get_or_insert(function, Frame { address, modes: BitSet.new() })
+  frame.modes.add_all(modes)
+  if address > frame.address { frame.address = address }
+}
+
+// An empty frame isn't aligned, since its padding would push up the frames above it for nothing.
+fn first_fit(function: Function, floor: Int) -> Int {
+  if function.size == 0 { floor } else { floor.round_up(function.alignment) }
+}
+
+fn raise_floors(firmware: Firmware, frames: Frames, edit floors: [Int]) {
+  for function, frame in frames {
+    end = frame.address + firmware.functions[function].size
+    for mode in frame.modes.list() {
+      if end > floors[mode] { floors[mode] = end }
+    }
+  }
+}

@@ -1,0 +1,121 @@
+// Small generated descriptions, and a slow model of what they allow. The model follows the spec's
+// words, and calls none of the program's code.
+
+const function_count = 6
+
+type Index = Int where 0 <= it < function_count
+type Priority = Int where 0 <= it <= 2
+type Bytes = Int where 0 <= it <= 9
+type Shift = Int where 0 <= it <= 3
+
+table Guard | suffix: Str | modes: Str {
+  always    | ""          | "abc"
+  a         | " in a"     | "a"
+  b         | " in b"     | "b"
+  a_or_c    | " in a c"   | "ac"
+  b_or_c    | " in c b"   | "bc"
+}
+
+// A call goes from the lower of two indexes to the higher, so there's no recursion.
+data Link { ends: (Index, Index), guard: Guard }
+data Entry { function: Index, priority: Priority, guard: Guard }
+
+pub type Sketch {
+  storage: [(Bytes, Shift); function_count],
+  links: List<Link>,
+  first_entry: Entry,
+  other_entries: List<Entry>,
+}
+
+// A function that's running at a priority.
+pub data Activation { priority: Int, function: Int }
+
+pub fn Sketch.size(self, function: Int) -> Int { @storage[function].0 }
+pub fn Sketch.alignment(self, function: Int) -> Int { 1 << @storage[function].1 }
+
+fn Sketch.entries(self) -> List<Entry> { @other_entries + [@first_entry] }
+
+fn Sketch.calls(self) -> List<(Int, Int, Guard)> {
+  @links.filter(link => link.ends.0 != link.ends.1).map(link => {
+    (min(link.ends.0, link.ends.1), max(link.ends.0, link.ends.1), link.guard)
+  })
+}
+
+// The functions are named f0 to f5, and aren't declared in the order of their calls.
+pub fn Sketch.text(self) -> Text {
+  var text = "modes a b c\n"
+  for id in [3, 0, 5, 1, 4, 2] {
+    text.add("function f{id} {@size(id)} align {@alignment(id)}\n")
+  }
+
+  for (caller, callee, guard) in @calls() {
+    text.add("call f{caller} -> f{callee}{guard.suffix}\n")
+  }
+
+  for entry in @entries() {
+    text.add(
+      if entry.priority == 0 {
+        "start f{entry.function}{entry.guard.suffix}\n"
+      } else {
+        "interrupt f{entry.function} priority {entry.priority}{entry.guard.suffix}\n"
+      }
+    )
+  }
+
+  text
+}
+
+// Every stack of activations that can exist in the mode, which is 'a', 'b' or 'c', bottom first.
+pub fn Sketch.stacks_in(self, mode: u8) -> List<List<Activation>> {
+  entries = @entries().filter(entry => entry.guard.modes.bytes.has(mode))
+  calls = @calls().filter(((_, _, guard)) => guard.modes.bytes.has(mode))
+  var stacks: List<List<Activation>> = [[]], done = 0
+  while done < stacks.size {
+    stack = copy stacks[done]
+    done += 1
+    var next = Set<Activation>()
+    for entry in entries {
+      if stack.all(below => below.priority < entry.priority) {
+        next.add(Activation { priority: entry.priority, function: entry.function })
+      }
+    }
+
+    for (caller, callee, _) in calls {
+      if stack.last() is some(top) and top.function == caller {
+        next.add(Activation { priority: top.priority, function: callee })
+      }
+    }
+
+    for activation in next { stacks.push(stack + [activation]) }
+  }
+
+  copy stacks[1..]
+}
+
+pub fn Sketch.stacks(self) -> List<List<Activation>> {
+  "abc".bytes.flat_map(mode => @stacks_in(mode))
+}
+
+// The lowest addresses at which every stack rises, found by pushing frames up until none moves.
+pub fn Sketch.lowest_addresses(self) -> Map<Activation, Int> {
+  stacks = @stacks()
+  var addresses = Map<Activation, Int>(), has_moved = true
+  while has_moved {
+    has_moved = false
+    for stack in stacks {
+      var address = 0
+      for activation in stack {
+        size = @size(activation.function)
+        while size > 0 and address % @alignment(activation.function) != 0 { address += 1 }
+        if not (addresses.get(activation) is some(known) and known >= address) {
+          addresses[activation] = address
+          has_moved = true
+        }
+
+        address = addresses[activation] + size
+      }
+    }
+  }
+
+  addresses
+}
