@@ -18,6 +18,28 @@ pub data Layout { levels: List<Frames> }
 
 pub fn Layout.frame(self, id: FrameId) -> read Frame? { @levels[id.level].get(id.function) }
 
+// The non-empty frame that reaches highest, if there is one.
+pub fn Layout.top(self, firmware: Firmware) -> FrameId? {
+  var top: FrameId? = none, top_end = 0
+  for level, frames in @levels {
+    for function, frame in frames {
+      size = firmware.functions[function].size
+      if size > 0 and (top is none or frame.address + size > top_end) {
+        top = FrameId { level, function }
+        top_end = frame.address + size
+      }
+    }
+  }
+
+  top
+}
+
+// The number of bytes up to and including the highest byte of any frame.
+pub fn Layout.total(self, firmware: Firmware) -> Int {
+  top = @top(firmware) else return 0
+  @levels[top.level][top.function].address + firmware.functions[top.function].size
+}
+
 pub fn lay_out(firmware: Firmware) -> Layout {
   // For each mode, the first address that's clear of the levels placed so far.
   var floors = List.filled(firmware.modes.size, 0)

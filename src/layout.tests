@@ -102,3 +102,15 @@ test "no byte belongs to two frames of one stack" (sketch: Sketch) {
 test "only what can run has a frame, and each is as low as it can be" (sketch: Sketch) {
   expect addresses(sketch) == sketch.lowest_addresses()
 }
+
+test "the total reaches the highest byte that any stack uses" (sketch: Sketch) {
+  var bytes_used = 0
+  for activation, address in addresses(sketch) {
+    for offset in 0..sketch.size(activation.function) {
+      bytes_used = max(bytes_used, address + offset + 1)
+    }
+  }
+
+  firmware = description.read(sketch.text())
+  expect lay_out(firmware).total(firmware) == bytes_used
+}

@@ -1,0 +1,85 @@
+// Writes a layout out for an engineer to read.
+import bitset { BitSet }
+import unicode
+import ./firmware { Firmware }
+import ./layout { FrameId, Layout }
+
+// The number of columns in which the map draws the whole total.
+const picture_width = 32
+
+// Lists every frame by address, then the functions that have none, and then the total.
+pub fn memory_map(firmware: Firmware, layout: Layout) -> Text {
+  total = layout.total(firmware)
+  var rows: List<List<Text>> = [
+    ["First", "Last", "Bytes", "Overlay", "Priority", "Function", "Modes"],
+  ]
+  for id in by_address(firmware, layout) {
+    function = firmware.functions[id.function]
+    frame = layout.levels[id.level][id.function]
+    rows.push([
+      hex(frame.address),
+      if function.size == 0 { "-" } else { hex(frame.address + function.size - 1) },
+      "{function.size}",
+      picture(frame.address, function.size, total),
+      "{firmware.levels[id.level].priority}",
+      function.name,
+      mode_names(firmware, frame.modes),
+    ])
+  }
+
+  var text = "Memory map\n"
+  text.add(unicode.format_table(rows, [:right, :right, :right, :left, :right]))
+  unreached = unreached_names(firmware, layout)
+  if not unreached.is_empty() {
+    text.add("Never called, so no frame: {unreached.join(" ")}\n")
+  }
+
+  text.add("\n{total_line(total)}\n")
+  text
+}
+
+fn total_line(total: Int) -> Text {
+  if total == 0 { return "Total: 0 bytes" }
+  "Total: {total.with_noun("byte")}, from {hex(0)} to {hex(total - 1)}"
+}
+
+fn by_address(firmware: Firmware, layout: Layout) -> List<FrameId> {
+  var ids = List<FrameId>()
+  for level, frames in layout.levels {
+    for function, _ in frames { ids.push(FrameId { level, function }) }
+  }
+
+  ids.sorted_by(id => {
+    (
+      layout.levels[id.level][id.function].address,
+      id.level,
+      firmware.functions[id.function].name[..],
+    )
+  })
+}
+
+fn unreached_names(firmware: Firmware, layout: Layout) -> List<Text> {
+  var names = List<Text>()
+  for id, function in firmware.functions {
+    if not layout.levels.any(frames => frames.has(id)) { names.push(function.name) }
+  }
+
+  names.sorted()
+}
+
+// Both ends round down, so that frames which only touch don't seem to overlap. A frame that's too
+// small to fill a column is drawn as a line.
+fn picture(offset: Int, size: Int, total: Int) -> Text {
+  if size == 0 { return ".".repeat(picture_width) }
+  first = offset * picture_width / total
+  end = (offset + size) * picture_width / total
+  bar = if end > first { "#".repeat(end - first) } else { "|" }
+  (".".repeat(first) + bar).pad_end(picture_width, '.')
+}
+
+fn mode_names(firmware: Firmware, modes: BitSet) -> Text {
+  if modes.count() == firmware.modes.size { return "(all)" }
+  modes.list().map(mode => firmware.modes[mode]).join(" ")
+}
+
+fn hex(address: Int) -> Text { "0x{address.hex(4)}" }
