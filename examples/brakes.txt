@@ -1,4 +1,5 @@
 # A brake controller, which is either driving or being diagnosed in a workshop.
+memory 0x2000 0x207f
 modes driving diagnostics
 
 function main 8

@@ -1,12 +1,15 @@
 // Reads an engineer's description of the firmware. Each line is one of these, in any order:
 //
+//   memory FIRST LAST
 //   modes MODE...
 //   function NAME BYTES [align BYTES]
 //   call CALLER -> CALLEE... [in MODE...]
 //   start NAME [in MODE...]
 //   interrupt NAME priority NUMBER [in MODE...]
 import bitset { BitSet }
-import ./firmware { Alignment, ByteCount, Call, Firmware, Function, FunctionId, Level, Mode }
+import ./firmware {
+  Alignment, ByteCount, Call, Firmware, Function, FunctionId, Level, Memory, Mode,
+}
 
 pub data BadLine { line_number: Int, problem: Problem }
 pub data NothingRuns {}
@@ -19,6 +22,7 @@ pub type Problem =
   | bad_size(Text)
   | bad_alignment(Text)
   | bad_priority(Text)
+  | bad_memory
   | declared_twice(Text)
   | unknown_function(Text)
   | unknown_mode(Text)
@@ -33,6 +37,7 @@ BadLine is Shown {
       :bad_size(word) => "`{word}` isn't a size from 0 to 2^32"
       :bad_alignment(word) => "`{word}` isn't a power of two from 1 to 2^32"
       :bad_priority(word) => "`{word}` isn't a priority from 1 to 2^63 - 1"
+      :bad_memory => "the memory needs a first and a last address, in order and below 2^32"
       :declared_twice(what) => "{what} is declared twice"
       :unknown_function(name) => "function `{name}` isn't declared"
       :unknown_mode(name) => "mode `{name}` isn't declared"
@@ -46,13 +51,14 @@ NothingRuns is Shown {
   fn text(self) -> Text { "nothing can run: add a `start` or an `interrupt` line" }
 }
 
-const keywords = "modes, function, call, start or interrupt"
+const keywords = "memory, modes, function, call, start or interrupt"
 const name_characters = ascii_set_where(c => c.is_letter() or c.is_digit() or "_.:$".has(c))
 
 // The name of the one mode of a description that declares none.
 const default_mode = "default"
 
 type Draft {
+  memory: Memory? = none,
   mode_ids: Map<Text, Mode> = Map(),
   function_ids: Map<Text, FunctionId> = Map(),
   functions: List<Function> = [],
@@ -68,7 +74,7 @@ pub fn read(input: [u8]) -> Firmware {
 
   if draft.entries_by_priority.is_empty() { fail NothingRuns {} }
   levels = draft.entries_by_priority.map((priority, entries) => Level { priority, entries })
-  Firmware(draft.mode_ids.keys(), take draft.functions, levels)
+  Firmware(draft.memory else Memory {}, draft.mode_ids.keys(), take draft.functions, levels)
 }
 
 // Passes on the words of each line that has any, and adds the line's number to a failure.
@@ -86,6 +92,8 @@ fn for_each_line(input: [u8], handle: fn([Str]) fails Problem) {
 
 fn Draft.declare(edit self, words: [Str]) {
   match words {
+    ["memory", first, last] => @set_memory(first, last)
+    ["memory", ..] => fail Problem.expected("memory FIRST LAST")
     ["modes"] => fail Problem.expected("modes MODE...")
     ["modes", ..] => for name in words[1..] { add_name(edit @mode_ids, "mode", name) }
     ["function", name, size] => @add_function(name, size, "1")
@@ -109,6 +117,14 @@ fn Draft.connect(edit self, words: [Str]) {
     ["interrupt", name, "priority", priority] => @add_entry(name, read_priority(priority), modes)
     else => fail Problem.expected("interrupt NAME priority NUMBER [in MODE...]")
   }
+}
+
+fn Draft.set_memory(edit self, first_word: Str, last_word: Str) {
+  if @memory is not none { fail Problem.declared_twice("the memory") }
+  first = parse_number(first_word) else fail Problem.bad_memory
+  last = parse_number(last_word) else fail Problem.bad_memory
+  if not first <= last < firmware.address_space { fail Problem.bad_memory }
+  @memory = Memory { start: first, end: last + 1 }
 }
 
 fn Draft.add_function(edit self, name: Str, size: Str, alignment: Str) {

@@ -20,8 +20,10 @@ test "every kind of line is read, in any order" {
     function main 8
     modes drive park
     modes test
+    memory 0x2000 0x20ff
     """)
 
+  expect firmware.memory == Memory { start: 0x2000, end: 0x2100 }
   expect firmware.modes == ["drive", "park", "test"]
   expect firmware.functions.map(f => "{f.name} {f.size} {f.alignment}")
     == ["main 8 1", "step 32 4", "tick 0 1"]
@@ -48,6 +50,12 @@ test "a function may have a keyword's name" {
 test "a mistake is refused with its line" {
   (line, reason) = each(
     ("funtion g 1", "`funtion` isn't one of {keywords}"),
+    ("memory 0", "expected `memory FIRST LAST`"),
+    ("memory 2 1", "the memory needs a first and a last address, in order and below 2^32"),
+    (
+      "memory 0 0x100000000",
+      "the memory needs a first and a last address, in order and below 2^32",
+    ),
     ("modes", "expected `modes MODE...`"),
     ("modes m", "mode `m` is declared twice"),
     ("function f 1", "function `f` is declared twice"),
@@ -74,6 +82,10 @@ test "a mistake is refused with its line" {
   )
 
   expect refusal("modes m\n\nfunction f 1\n{line}\nstart f") == "line 4: {reason}"
+}
+
+test "there's only one memory" {
+  expect refusal("memory 0 9\nmemory 10 19") == "line 2: the memory is declared twice"
 }
 
 test "a description in which nothing runs is refused" {

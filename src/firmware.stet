@@ -8,6 +8,11 @@ pub const address_space = 1 << 32
 pub type ByteCount = Int where 0 <= it <= address_space
 pub type Alignment = Int where 1 <= it <= address_space
 
+// The addresses that frames may use, up to but not including `end`.
+pub data Memory { start: ByteCount = 0, end: ByteCount = address_space } where start < end
+
+pub fn Memory.size(self) -> Int { @end - @start }
+
 // A position in `Firmware.functions`.
 pub type FunctionId = Size
 
@@ -26,6 +31,7 @@ pub data Level { priority: Int, entries: List<Call> }
 // Every function comes before those that it calls, so a Firmware can't hold any recursion. A level
 // can interrupt those that come before it.
 pub type Firmware {
+  pub readonly memory: Memory,
   pub readonly modes: List<Text>,
   pub readonly functions: List<Function>,
   pub readonly levels: List<Level>,
@@ -53,6 +59,7 @@ fn has_rising_priorities(levels: [Level]) -> Bool {
 // Takes the functions and the levels in any order, with ids that are positions in `functions`. It
 // sorts both, and renumbers the calls and entries to match.
 pub fn Firmware.new(
+  memory: Memory,
   take modes: List<Text>,
   take functions: List<Function>,
   take levels: List<Level>,
@@ -65,7 +72,7 @@ pub fn Firmware.new(
   for edit level in levels { renumber(edit level.entries, new_ids) }
   levels.sort_by(level => level.priority)
 
-  Firmware { modes, functions: order.map(old_id => functions[old_id]), levels }
+  Firmware { memory, modes, functions: order.map(old_id => functions[old_id]), levels }
 }
 
 fn callers_first(functions: [Function]) -> List<u32> {

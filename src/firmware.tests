@@ -7,7 +7,7 @@ fn with_calls(calls: [(Few, Few)]) -> Firmware {
     functions[caller].calls.push(Call { callee, modes: BitSet.of([0]) })
   }
 
-  Firmware(["only"], functions, [])
+  Firmware(Memory {}, ["only"], functions, [])
 }
 
 fn has_cycle(calls: [(Few, Few)]) -> Bool {
@@ -53,7 +53,7 @@ test "levels are sorted by priority, and their entries follow the renumbering" {
     Function { name: "main", size: 1, calls: [Call { callee: 0, modes }] },
   ]
 
-  firmware = Firmware(["only"], functions, [
+  firmware = Firmware(Memory {}, ["only"], functions, [
     Level { priority: 7, entries: [Call { callee: 0, modes }] },
     Level { priority: 0, entries: [Call { callee: 1, modes }] },
   ])

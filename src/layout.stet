@@ -34,15 +34,19 @@ pub fn Layout.top(self, firmware: Firmware) -> FrameId? {
   top
 }
 
-// The number of bytes up to and including the highest byte of any frame.
+// The number of bytes from the start of the memory up to and including the highest byte of any
+// frame.
 pub fn Layout.total(self, firmware: Firmware) -> Int {
   top = @top(firmware) else return 0
-  @levels[top.level][top.function].address + firmware.functions[top.function].size
+  end = @levels[top.level][top.function].address + firmware.functions[top.function].size
+  end - firmware.memory.start
 }
+
+pub fn Layout.fits(self, firmware: Firmware) -> Bool { @total(firmware) <= firmware.memory.size() }
 
 pub fn lay_out(firmware: Firmware) -> Layout {
   // For each mode, the first address that's clear of the levels placed so far.
-  var floors = List.filled(firmware.modes.size, 0)
+  var floors = List<Int>.filled(firmware.modes.size, firmware.memory.start)
   var levels = List<Frames>()
   for level in 0..firmware.levels.size {
     var frames = place_entries(firmware, level, floors)

@@ -60,6 +60,10 @@ test "a frame is aligned unless it's empty" {
     == "a@0=0 b@0=4 empty@0=1"
 }
 
+test "alignment is of the address, and not of the offset in the memory" {
+  expect placed("memory 0x101 0x1ff\nfunction a 1 align 4\nstart a") == "a@0=260"
+}
+
 test "there can be more modes than a word has bits" {
   modes = List.filled_by(200, n => "m{n}").join(" ")
   expect placed(
@@ -107,7 +111,7 @@ test "the total reaches the highest byte that any stack uses" (sketch: Sketch) {
   var bytes_used = 0
   for activation, address in addresses(sketch) {
     for offset in 0..sketch.size(activation.function) {
-      bytes_used = max(bytes_used, address + offset + 1)
+      bytes_used = max(bytes_used, address + offset + 1 - sketch.start())
     }
   }
 

@@ -11,6 +11,7 @@ import ./report
 // Assigns fixed addresses to functions' working storage, and shares bytes between frames that can't
 // be active together. Each line of the description is one of these:
 //
+//   memory FIRST LAST
 //   modes MODE...
 //   function NAME BYTES [align BYTES]
 //   call CALLER -> CALLEE... [in MODE...]
@@ -45,6 +46,10 @@ fn run(options: Options) {
   input = read_input(options.file) catch e { fail Failure { fault: :read_failed, message: "{e}" } }
   firmware = description.read(input) catch e { fail Failure { fault: :refused, message: "{e}" } }
   placed = layout.lay_out(firmware)
+  if not placed.fits(firmware) {
+    fail Failure { fault: :refused, message: report.shortage(firmware, placed) }
+  }
+
   print(report.memory_map(firmware, placed))
 }
 

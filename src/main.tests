@@ -36,6 +36,19 @@ test "a description that's refused gets a reason and no map" with scenarios {
   })
 }
 
+test "the frames may fill the memory, but not pass its last byte" with scenarios {
+  with_tool(() => {
+    result = run_command("", input: "memory 0xfffffff8 0xffffffff\nfunction a 8\nstart a")
+    expect result.exit_code == 0
+    expect result.stdout.contains("Total: 8 bytes, from 0xfffffff8 to 0xffffffff\n")
+
+    expect run_command("", input: "memory 16 23\nfunction a 9\nstart a") == CommandResult {
+      exit_code: 1,
+      stderr: "overlay: the frames need 9 bytes, but the memory has only 8\n",
+    }
+  })
+}
+
 test "a missing file is reported" with scenarios {
   with_tool(() => {
     expect run_command("x")

@@ -20,7 +20,7 @@ pub fn memory_map(firmware: Firmware, layout: Layout) -> Text {
       hex(frame.address),
       if function.size == 0 { "-" } else { hex(frame.address + function.size - 1) },
       "{function.size}",
-      picture(frame.address, function.size, total),
+      picture(frame.address - firmware.memory.start, function.size, total),
       "{firmware.levels[id.level].priority}",
       function.name,
       mode_names(firmware, frame.modes),
@@ -34,13 +34,18 @@ pub fn memory_map(firmware: Firmware, layout: Layout) -> Text {
     text.add("Never called, so no frame: {unreached.join(" ")}\n")
   }
 
-  text.add("\n{total_line(total)}\n")
+  text.add("\n{total_line(firmware.memory.start, total)}\n")
   text
 }
 
-fn total_line(total: Int) -> Text {
+fn total_line(start: Int, total: Int) -> Text {
   if total == 0 { return "Total: 0 bytes" }
-  "Total: {total.with_noun("byte")}, from {hex(0)} to {hex(total - 1)}"
+  "Total: {total.with_noun("byte")}, from {hex(start)} to {hex(start + total - 1)}"
+}
+
+pub fn shortage(firmware: Firmware, layout: Layout) -> Text {
+  needed = layout.total(firmware).with_noun("byte")
+  "the frames need {needed}, but the memory has only {firmware.memory.size().with_commas()}"
 }
 
 fn by_address(firmware: Firmware, layout: Layout) -> List<FrameId> {

@@ -21,6 +21,7 @@ data Link { ends: (Index, Index), guard: Guard }
 data Entry { function: Index, priority: Priority, guard: Guard }
 
 pub type Sketch {
+  memory_start: Bytes,
   storage: [(Bytes, Shift); function_count],
   links: List<Link>,
   first_entry: Entry,
@@ -30,6 +31,7 @@ pub type Sketch {
 // A function that's running at a priority.
 pub data Activation { priority: Int, function: Int }
 
+pub fn Sketch.start(self) -> Int { @memory_start }
 pub fn Sketch.size(self, function: Int) -> Int { @storage[function].0 }
 pub fn Sketch.alignment(self, function: Int) -> Int { 1 << @storage[function].1 }
 
@@ -43,7 +45,7 @@ fn Sketch.calls(self) -> List<(Int, Int, Guard)> {
 
 // The functions are named f0 to f5, and aren't declared in the order of their calls.
 pub fn Sketch.text(self) -> Text {
-  var text = "modes a b c\n"
+  var text = "memory {@start()} 999\nmodes a b c\n"
   for id in [3, 0, 5, 1, 4, 2] {
     text.add("function f{id} {@size(id)} align {@alignment(id)}\n")
   }
@@ -103,7 +105,7 @@ pub fn Sketch.lowest_addresses(self) -> Map<Activation, Int> {
   while has_moved {
     has_moved = false
     for stack in stacks {
-      var address = 0
+      var address = @start()
       for activation in stack {
         size = @size(activation.function)
         while size > 0 and address % @alignment(activation.function) != 0 { address += 1 }
