@@ -12,3 +12,11 @@ Memory map
 Never called, so no frame: old_logger
 
 Total: 80 bytes, from 0x2000 to 0x204f
+
+Chain that sets the total
+Padding  Bytes  Sum  Step
+      0      8    8  start main
+      0     40   48    -> self_test in diagnostics
+      0      6   54    -> checksum
+      0     20   74  interrupt tester_request priority 1 in diagnostics
+      0      6   80    -> checksum

@@ -8,8 +8,12 @@ pub data FrameId { level: Size, function: FunctionId }
 
 pub data Frame {
   address: Int,
-  modes: BitSet,  // The modes in which the frame can be active.
+  modes: BitSet,       // The modes in which the frame can be active.
+  rests_on: FrameId?,  // The caller, or the interrupted frame, that forces it up to its address.
 }
+
+// The lowest address that a frame may have, and the frame that ends there, if any does.
+data Floor { address: Int, top: FrameId? }
 
 // The frames of one level. A function that the level can't reach has none.
 pub type Frames = Map<FunctionId, Frame>
@@ -17,6 +21,11 @@ pub type Frames = Map<FunctionId, Frame>
 pub data Layout { levels: List<Frames> }
 
 pub fn Layout.frame(self, id: FrameId) -> read Frame? { @levels[id.level].get(id.function) }
+
+// The address just after a frame's last byte.
+pub fn Layout.end(self, firmware: Firmware, id: FrameId) -> Int {
+  @levels[id.level][id.function].address + firmware.functions[id.function].size
+}
 
 // The non-empty frame that reaches highest, if there is one.
 pub fn Layout.top(self, firmware: Firmware) -> FrameId? {
@@ -38,20 +47,19 @@ pub fn Layout.top(self, firmware: Firmware) -> FrameId? {
 // frame.
 pub fn Layout.total(self, firmware: Firmware) -> Int {
   top = @top(firmware) else return 0
-  end = @levels[top.level][top.function].address + firmware.functions[top.function].size
-  end - firmware.memory.start
+  @end(firmware, top) - firmware.memory.start
 }
 
 pub fn Layout.fits(self, firmware: Firmware) -> Bool { @total(firmware) <= firmware.memory.size() }
 
 pub fn lay_out(firmware: Firmware) -> Layout {
   // For each mode, the first address that's clear of the levels placed so far.
-  var floors = List<Int>.filled(firmware.modes.size, firmware.memory.start)
+  var floors = List.filled(firmware.modes.size, Floor { address: firmware.memory.start, top: none })
   var levels = List<Frames>()
   for level in 0..firmware.levels.size {
     var frames = place_entries(firmware, level, floors)
-    place_callees(firmware, edit frames)
-    raise_floors(firmware, frames, edit floors)
+    place_callees(firmware, level, edit frames)
+    raise_floors(firmware, level, frames, edit floors)
     levels.push(frames)
   }
 
@@ -59,7 +67,7 @@ pub fn lay_out(firmware: Firmware) -> Layout {
 }
 
 // An entry has to clear the lower levels only in the modes in which it can run.
-fn place_entries(firmware: Firmware, level: Size, floors: [Int]) -> Frames {
+fn place_entries(firmware: Firmware, level: Size, floors: [Floor]) -> Frames {
   var frames = Frames()
   for entry in firmware.levels[level].entries {
     for mode in entry.modes.list() {
@@ -71,10 +79,14 @@ fn place_entries(firmware: Firmware, level: Size, floors: [Int]) -> Frames {
 }
 
 // Callers come first, so a frame has its final address and modes by the time that its turn comes.
-fn place_callees(firmware: Firmware, edit frames: Frames) {
+fn place_callees(firmware: Firmware, level: Size, edit frames: Frames) {
   for caller, function in firmware.functions {
     frame = frames.get(caller) else continue
-    floor = frame.address + function.size
+    floor = Floor {
+      address: frame.address + function.size,
+      top: FrameId { level, function: caller },
+    }
+
     caller_modes = copy frame.modes
     for call in function.calls {
       if not call.modes.has_any(caller_modes) { continue }
@@ -91,12 +103,16 @@ fn reserve(
   edit frames: Frames,
   function: FunctionId,
   modes: BitSet,
-  floor: Int,
+  floor: Floor,
 ) {
-  address = first_fit(firmware.functions[function], floor)
-  edit frame = frames.get_or_insert(function, Frame { address, modes: BitSet.new() })
+  address = first_fit(firmware.functions[function], floor.address)
+  edit frame =
+    frames.get_or_insert(function, Frame { address, modes: BitSet.new(), rests_on: floor.top })
   frame.modes.add_all(modes)
-  if address > frame.address { frame.address = address }
+  if address > frame.address {
+    frame.address = address
+    frame.rests_on = floor.top
+  }
 }
 
 // An empty frame isn't aligned, since its padding would push up the frames above it for nothing.
@@ -104,11 +120,13 @@ fn first_fit(function: Function, floor: Int) -> Int {
   if function.size == 0 { floor } else { floor.round_up(function.alignment) }
 }
 
-fn raise_floors(firmware: Firmware, frames: Frames, edit floors: [Int]) {
+fn raise_floors(firmware: Firmware, level: Size, frames: Frames, edit floors: [Floor]) {
   for function, frame in frames {
     end = frame.address + firmware.functions[function].size
     for mode in frame.modes.list() {
-      if end > floors[mode] { floors[mode] = end }
+      if end > floors[mode].address {
+        floors[mode] = Floor { address: end, top: FrameId { level, function } }
+      }
     }
   }
 }

@@ -1,5 +1,5 @@
 import ./description
-import ./sketch { Activation, Sketch }
+import ./sketch { Activation, Sketch, activation_of }
 
 // Lays out a description, and lists each frame as NAME@PRIORITY=ADDRESS.
 fn placed(text: Str) -> Text {
@@ -81,9 +81,8 @@ fn addresses(sketch: Sketch) -> Map<Activation, Int> {
   firmware = description.read(sketch.text())
   var found = Map<Activation, Int>()
   for level, frames in lay_out(firmware).levels {
-    for id, frame in frames {
-      function = firmware.functions[id].name[1..].to_int() else panic("a sketch names it f0 to f5")
-      found[Activation { priority: firmware.levels[level].priority, function }] = frame.address
+    for function, frame in frames {
+      found[activation_of(firmware, FrameId { level, function })] = frame.address
     }
   }
 

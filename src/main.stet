@@ -46,11 +46,13 @@ fn run(options: Options) {
   input = read_input(options.file) catch e { fail Failure { fault: :read_failed, message: "{e}" } }
   firmware = description.read(input) catch e { fail Failure { fault: :refused, message: "{e}" } }
   placed = layout.lay_out(firmware)
+  chain = report.longest_chain(firmware, placed)
   if not placed.fits(firmware) {
+    print(chain)  // It shows what has to shrink. A map is left out, so that nobody builds from it.
     fail Failure { fault: :refused, message: report.shortage(firmware, placed) }
   }
 
-  print(report.memory_map(firmware, placed))
+  print(report.memory_map(firmware, placed) + chain)
 }
 
 fn main() -> u8 {

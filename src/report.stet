@@ -1,6 +1,7 @@
 // Writes a layout out for an engineer to read.
 import bitset { BitSet }
 import unicode
+import ./chain { Step }
 import ./firmware { Firmware }
 import ./layout { FrameId, Layout }
 
@@ -23,7 +24,11 @@ pub fn memory_map(firmware: Firmware, layout: Layout) -> Text {
       picture(frame.address - firmware.memory.start, function.size, total),
       "{firmware.levels[id.level].priority}",
       function.name,
-      mode_names(firmware, frame.modes),
+      if is_every_mode(firmware, frame.modes) {
+        "(all)"
+      } else {
+        mode_names(firmware, frame.modes)
+      },
     ])
   }
 
@@ -34,13 +39,51 @@ pub fn memory_map(firmware: Firmware, layout: Layout) -> Text {
     text.add("Never called, so no frame: {unreached.join(" ")}\n")
   }
 
-  text.add("\n{total_line(firmware.memory.start, total)}\n")
+  text.add("\n{total_line(firmware.memory.start, total)}\n\n")
   text
 }
 
 fn total_line(start: Int, total: Int) -> Text {
   if total == 0 { return "Total: 0 bytes" }
   "Total: {total.with_noun("byte")}, from {hex(start)} to {hex(start + total - 1)}"
+}
+
+// Lists the calls and interrupts that the total comes from, with a running sum of their bytes.
+pub fn longest_chain(firmware: Firmware, layout: Layout) -> Text {
+  steps = chain.behind_total(firmware, layout)
+  if steps.is_empty() { return "" }
+
+  var rows: List<List<Text>> = [["Padding", "Bytes", "Sum", "Step"]]
+  for step in steps {
+    rows.push([
+      "{step.padding}",
+      "{firmware.functions[step.id.function].size}",
+      "{layout.end(firmware, step.id) - firmware.memory.start}",
+      describe(firmware, step),
+    ])
+  }
+
+  var text = "Chain that sets the total\n" + unicode.format_table(rows, [:right, :right, :right])
+  if chain.mixes_modes(steps) {
+    text.add("No one mode runs all of this chain. A frame that modes share has just one address.\n")
+  }
+
+  text
+}
+
+fn describe(firmware: Firmware, step: Step) -> Text {
+  name = firmware.functions[step.id.function].name
+  priority = firmware.levels[step.id.level].priority
+  action = if not step.is_entry {
+    "  -> {name}"
+  } else if priority == 0 {
+    "start {name}"
+  } else {
+    "interrupt {name} priority {priority}"
+  }
+
+  if is_every_mode(firmware, step.modes) { return action }
+  "{action} in {mode_names(firmware, step.modes)}"
 }
 
 pub fn shortage(firmware: Firmware, layout: Layout) -> Text {
@@ -82,8 +125,9 @@ fn picture(offset: Int, size: Int, total: Int) -> Text {
   (".".repeat(first) + bar).pad_end(picture_width, '.')
 }
 
+fn is_every_mode(firmware: Firmware, modes: BitSet) -> Bool { modes.count() == firmware.modes.size }
+
 fn mode_names(firmware: Firmware, modes: BitSet) -> Text {
-  if modes.count() == firmware.modes.size { return "(all)" }
   modes.list().map(mode => firmware.modes[mode]).join(" ")
 }
 

@@ -1,5 +1,7 @@
 // Small generated descriptions, and a slow model of what they allow. The model follows the spec's
 // words, and calls none of the program's code.
+import ./firmware { Firmware }
+import ./layout { FrameId }
 
 const function_count = 6
 
@@ -30,6 +32,13 @@ pub type Sketch {
 
 // A function that's running at a priority.
 pub data Activation { priority: Int, function: Int }
+
+// Translates a frame of the firmware that was read from a sketch into the model's terms.
+pub fn activation_of(firmware: Firmware, id: FrameId) -> Activation {
+  name = firmware.functions[id.function].name
+  function = name[1..].to_int() else panic("a sketch's functions are named f0 to f5")
+  Activation { priority: firmware.levels[id.level].priority, function }
+}
 
 pub fn Sketch.start(self) -> Int { @memory_start }
 pub fn Sketch.size(self, function: Int) -> Int { @storage[function].0 }
