@@ -20,3 +20,5 @@ Padding  Bytes  Sum  Step
       0      6   54    -> checksum
       0     20   74  interrupt tester_request priority 1 in diagnostics
       0      6   80    -> checksum
+
+Checked: 20 simulated calls found every pattern intact

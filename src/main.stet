@@ -7,6 +7,7 @@ import system
 import ./description
 import ./layout
 import ./report
+import ./simulation
 
 // Assigns fixed addresses to functions' working storage, and shares bytes between frames that can't
 // be active together. Each line of the description is one of these:
@@ -27,6 +28,7 @@ table Fault    | exit_code: u8 {
   refused      | 1
   read_failed  | 2
   write_failed | 3
+  check_failed | 4
 }
 
 data Failure { fault: Fault, message: Text }
@@ -53,6 +55,14 @@ fn run(options: Options) {
   }
 
   print(report.memory_map(firmware, placed) + chain)
+  call_count = simulation.run(firmware, placed, placed.total(firmware)) catch e {
+    fail Failure {
+      fault: :check_failed,
+      message: "don't use this layout, as its check failed: {e}",
+    }
+  }
+
+  print("Checked: {call_count.with_noun("simulated call")} found every pattern intact\n")
 }
 
 fn main() -> u8 {

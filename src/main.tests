@@ -44,7 +44,7 @@ test "the frames may fill the memory, but not pass its last byte" with scenarios
 
     expect run_command("", input: "memory 16 23\nfunction a 9\nstart a") == CommandResult {
       exit_code: 1,
-      stdout: "Chain that sets the total\nPadding  Bytes  Sum  Step\n      0      9    9  start a\n",
+      stdout: "Chain that sets the total\nPadding  Bytes  Sum  Step\n      0      9    9  start a\n\n",
       stderr: "overlay: the frames need 9 bytes, but the memory has only 8\n",
     }
   })

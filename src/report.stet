@@ -68,7 +68,7 @@ pub fn longest_chain(firmware: Firmware, layout: Layout) -> Text {
     text.add("No one mode runs all of this chain. A frame that modes share has just one address.\n")
   }
 
-  text
+  text + "\n"
 }
 
 fn describe(firmware: Firmware, step: Step) -> Text {

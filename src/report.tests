@@ -19,6 +19,7 @@ test "the chain shows padding, and says when no one mode runs it" {
     "      1      4    8  interrupt tick priority 5",
     "      0      2   10    -> log in y",
     "No one mode runs all of this chain. A frame that modes share has just one address.",
+    "",
   ]
 }
 

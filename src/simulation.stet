@@ -1,0 +1,81 @@
+// Checks a layout by running the firmware's calls on a simulated machine. It takes only addresses
+// from the layout, and works out for itself what can be active, so that it can't share a mistake.
+import ./firmware { Call, Firmware, FunctionId, Mode }
+import ./layout { FrameId, Layout }
+import ./machine { Machine }
+
+pub data WrongTotal { reported: Int, used: Int }
+
+WrongTotal is Shown {
+  fn text(self) -> Text { "the total is {@reported} bytes, but the calls used {@used}" }
+}
+
+// Returns the number of calls that it made. It fails if one of them finds its frame damaged, or if
+// the highest byte that they write isn't the last of the total.
+pub fn run(firmware: Firmware, layout: Layout, total: Size) -> Int {
+  var machine = Machine(firmware, layout, total)
+  for mode in 0..firmware.modes.size { sweep_mode(firmware, layout, edit machine, mode) }
+
+  if machine.bytes_used != total {
+    fail WrongTotal { reported: total, used: machine.bytes_used }
+  }
+
+  machine.call_count
+}
+
+// Makes every call that the mode allows. Each level runs while those below it are interrupted in
+// their highest frames, which are the likeliest to be overwritten.
+fn sweep_mode(firmware: Firmware, layout: Layout, edit machine: Machine, mode: Mode) {
+  for level in 0..firmware.levels.size {
+    callers = sweep_level(firmware, edit machine, level, mode)
+    highest = callers.keys().max_by(function => layout.end(firmware, FrameId { level, function }))
+    var path = List<FunctionId>(), next = highest
+    while next is some(function) {
+      path.push(function)
+      next = callers[function]
+    }
+
+    for function in reverse path { machine.enter(FrameId { level, function }) }
+  }
+
+  machine.leave_all()
+}
+
+// An active function, or none for the hardware beneath a level, and how many of its calls are done.
+type Position { function: FunctionId?, calls_done: Size = 0 }
+
+// Makes each call once, depth first, since there can be far too many paths to follow them all.
+// Returns each function that ran with the first function to call it, or none for an entry.
+fn sweep_level(
+  firmware: Firmware,
+  edit machine: Machine,
+  level: Size,
+  mode: Mode,
+) -> Map<FunctionId, FunctionId?> {
+  var callers = Map<FunctionId, FunctionId?>()
+  var positions: List<Position> = [Position { function: none }]
+  while positions.pop() is some(position) {
+    call = calls_from(firmware, level, position.function).get(position.calls_done) else {
+      if position.function is not none { machine.leave() }
+      continue
+    }
+
+    positions.push(Position { ..position, calls_done: position.calls_done + 1 })
+    if not call.modes.has(mode) { continue }
+
+    machine.enter(FrameId { level, function: call.callee })
+    if callers.has(call.callee) {
+      machine.leave()
+    } else {
+      callers[call.callee] = position.function
+      positions.push(Position { function: call.callee })
+    }
+  }
+
+  callers
+}
+
+// A function's calls, or a level's entries if there's no function.
+fn calls_from(firmware: Firmware, level: Size, caller: FunctionId?) -> [Call] {
+  if caller is some(id) { firmware.functions[id].calls } else { firmware.levels[level].entries }
+}
