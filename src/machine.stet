@@ -30,6 +30,7 @@ pub type Machine {
   bytes: List<u8>,  // Its first byte is the first of the firmware's memory.
   stack: List<Activation> = [],
   pub readonly call_count: Int = 0,
+  pub readonly bytes_written: Int = 0,
   pub readonly bytes_used: Int = 0,  // Counted up to and including the highest that was written.
 }
 
@@ -48,6 +49,7 @@ pub fn Machine.enter(edit self, id: FrameId) {
   for at, edit byte in @bytes[offset..offset + size] { byte = pattern(seed, at) }
   @stack.push(Activation { id, offset, size, seed })
   @call_count += 1
+  @bytes_written += size
   if size > 0 { @bytes_used = max(@bytes_used, offset + size) }
 }
 

@@ -1,8 +1,16 @@
 // Checks a layout by running the firmware's calls on a simulated machine. It takes only addresses
 // from the layout, and works out for itself what can be active, so that it can't share a mistake.
+import bitset { BitSet }
+import random
 import ./firmware { Call, Firmware, FunctionId, Mode }
 import ./layout { FrameId, Layout }
 import ./machine { Machine }
+
+// The random stacks stop at whichever limit comes first, so that huge frames don't take hours. The
+// seed is fixed, so that a description always gets the same report.
+const random_stack_count = 1000
+const random_byte_budget = 1 << 28
+const seed = 1
 
 pub data WrongTotal { reported: Int, used: Int }
 
@@ -15,6 +23,13 @@ WrongTotal is Shown {
 pub fn run(firmware: Firmware, layout: Layout, total: Size) -> Int {
   var machine = Machine(firmware, layout, total)
   for mode in 0..firmware.modes.size { sweep_mode(firmware, layout, edit machine, mode) }
+
+  var rng = random.new(seed)
+  budget_end = machine.bytes_written + random_byte_budget
+  for _ in 0..random_stack_count {
+    if machine.bytes_written >= budget_end { break }
+    run_random_stack(firmware, edit machine, edit rng)
+  }
 
   if machine.bytes_used != total {
     fail WrongTotal { reported: total, used: machine.bytes_used }
@@ -73,6 +88,29 @@ fn sweep_level(
   }
 
   callers
+}
+
+// Piles up random calls and interrupts, and then returns from them all. This reaches paths that a
+// sweep skips. Before each call, the mode may change to any that allows all that's in progress.
+fn run_random_stack(firmware: Firmware, edit machine: Machine, edit rng: random.Rng) {
+  var possible_modes = BitSet.new().complement(firmware.modes.size)
+  for level in 0..firmware.levels.size {
+    if rng.below(4) == 0 { continue }
+
+    var caller: FunctionId? = none
+    loop {
+      calls = calls_from(firmware, level, caller)
+      if calls.is_empty() { break }
+      call = calls[rng.below(calls.size)]
+      if not call.modes.has_any(possible_modes) { break }
+
+      possible_modes.retain_all(call.modes)
+      machine.enter(FrameId { level, function: call.callee })
+      caller = call.callee
+    }
+  }
+
+  machine.leave_all()
 }
 
 // A function's calls, or a level's entries if there's no function.

@@ -32,6 +32,12 @@ test "an interrupt that overlaps the deepest call is caught, unless their modes 
   expect verdict(text + "x", [("c", 7)]) == "intact"
 }
 
+// A sweep reaches c from a first, and so never calls d while b is active.
+test "an overlap on a path that a sweep skips is caught" {
+  text = functions + "start a\ncall a -> c b\ncall b -> c\ncall c -> d"
+  expect verdict(text, [("d", 4)]) == "b at priority 0 had its byte at 0x0004 overwritten"
+}
+
 test "a total that's a byte too large or too small is caught" {
   firmware = description.read(functions + "start a\ncall a -> b")
   layout = lay_out(firmware)
