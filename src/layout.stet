@@ -1,7 +1,11 @@
 // Gives each function a frame for each level that can reach it, at the end of the longest path of
 // frames that can be active beneath it.
 import bitset { BitSet }
-import ./firmware { Firmware, Function, FunctionId }
+import ./firmware { Call, Firmware, Function, FunctionId, Mode }
+import ./stacking {
+  agree_up_to, are_below, call_is_stacked, calls_are_stacked, is_above, is_stacked, only_grows,
+  size_of,
+}
 
 // `level` is a position in `Firmware.levels`.
 pub data FrameId { level: Size, function: FunctionId }
@@ -53,12 +57,17 @@ pub fn Layout.total(self, firmware: Firmware) -> Int {
 pub fn Layout.fits(self, firmware: Firmware) -> Bool { @total(firmware) <= firmware.memory.size() }
 
 pub fn lay_out(firmware: Firmware) -> Layout {
+  claim result.levels.size == firmware.levels.size and is_stacked(firmware, result.levels)
+
   // For each mode, the first address that's clear of the levels placed so far.
   var floors = List.filled(firmware.modes.size, Floor { address: firmware.memory.start, top: none })
   var levels = List<Frames>()
   for level in 0..firmware.levels.size {
-    var frames = place_entries(firmware, level, floors)
-    place_callees(firmware, level, edit frames)
+    invariant levels.size == level and is_stacked(firmware, levels)
+    invariant every frames in levels { are_under(firmware, frames, floors) }
+
+    var frames = place_entries(firmware, firmware.levels[level].entries, floors)
+    place_calls(firmware, level, edit frames)
     raise_floors(firmware, level, frames, edit floors)
     levels.push(frames)
   }
@@ -66,11 +75,34 @@ pub fn lay_out(firmware: Firmware) -> Layout {
   Layout { levels }
 }
 
+spec fn are_under(firmware: Firmware, frames: Frames, floors: [Floor]) -> Bool {
+  every mode, floor in floors { are_below(firmware, frames, mode, floor.address) }
+}
+
+spec fn clears_floors(frames: Frames, entry: Call, floors: [Floor]) -> Bool {
+  every mode: Mode {
+    if entry.modes.has(mode) {
+      mode < floors.size and is_above(frames, entry.callee, mode, floors[mode].address)
+    }
+  }
+}
+
 // An entry has to clear the lower levels only in the modes in which it can run.
-fn place_entries(firmware: Firmware, level: Size, floors: [Floor]) -> Frames {
+fn place_entries(firmware: Firmware, entries: [Call], floors: [Floor]) -> Frames {
+  claim every entry in entries { clears_floors(result, entry, floors) }
+
   var frames = Frames()
-  for entry in firmware.levels[level].entries {
-    for mode in entry.modes.list() {
+  for at, entry in entries {
+    invariant every earlier in 0..at { clears_floors(frames, entries[earlier], floors) }
+
+    spec before = frames
+    modes = entry.modes.list()
+    for done, mode in modes {
+      invariant only_grows(before, frames)
+      invariant every earlier in modes[..done] {
+        earlier < floors.size and is_above(frames, entry.callee, earlier, floors[earlier].address)
+      }
+
       reserve(firmware, edit frames, entry.callee, BitSet.of([mode]), floors[mode])
     }
   }
@@ -79,21 +111,36 @@ fn place_entries(firmware: Firmware, level: Size, floors: [Floor]) -> Frames {
 }
 
 // Callers come first, so a frame has its final address and modes by the time that its turn comes.
-fn place_callees(firmware: Firmware, level: Size, edit frames: Frames) {
-  for caller, function in firmware.functions {
-    frame = frames.get(caller) else continue
-    floor = Floor {
-      address: frame.address + function.size,
-      top: FrameId { level, function: caller },
+fn place_calls(firmware: Firmware, level: Size, edit frames: Frames) {
+  claim only_grows(old frames, frames)
+  claim calls_are_stacked(firmware, frames, firmware.functions.size)
+
+  for caller in 0..firmware.functions.size {
+    invariant only_grows(old frames, frames) and calls_are_stacked(firmware, frames, caller)
+
+    place_callees(firmware, FrameId { level, function: caller }, edit frames)
+  }
+}
+
+fn place_callees(firmware: Firmware, caller: FrameId, edit frames: Frames) {
+  require caller.function < firmware.functions.size
+  claim only_grows(old frames, frames) and agree_up_to(old frames, frames, caller.function)
+  claim every call in firmware.functions[caller.function].calls {
+    call_is_stacked(firmware, frames, caller.function, call)
+  }
+
+  function = firmware.functions[caller.function]
+  frame = copy (frames.get(caller.function) else return)
+  floor = Floor { address: frame.address + function.size, top: caller }
+  for at, call in function.calls {
+    invariant only_grows(old frames, frames) and agree_up_to(old frames, frames, caller.function)
+    invariant every earlier in 0..at {
+      call_is_stacked(firmware, frames, caller.function, function.calls[earlier])
     }
 
-    caller_modes = copy frame.modes
-    for call in function.calls {
-      if not call.modes.has_any(caller_modes) { continue }
-      var modes = copy call.modes
-      modes.retain_all(caller_modes)
-      reserve(firmware, edit frames, call.callee, modes, floor)
-    }
+    var modes = copy call.modes
+    modes.retain_all(frame.modes)
+    if not modes.is_empty() { reserve(firmware, edit frames, call.callee, modes, floor) }
   }
 }
 
@@ -105,6 +152,15 @@ fn reserve(
   modes: BitSet,
   floor: Floor,
 ) {
+  claim only_grows(old frames, frames)
+  claim every mode: Mode {
+    if modes.has(mode) { is_above(frames, function, mode, floor.address) }
+  }
+
+  claim every other: FunctionId {
+    other == function or identical(frames.get(other), (old frames).get(other))
+  }
+
   address = first_fit(firmware.functions[function], floor.address)
   edit frame =
     frames.get_or_insert(function, Frame { address, modes: BitSet.new(), rests_on: floor.top })
@@ -121,12 +177,29 @@ fn first_fit(function: Function, floor: Int) -> Int {
 }
 
 fn raise_floors(firmware: Firmware, level: Size, frames: Frames, edit floors: [Floor]) {
+  claim every mode, floor in floors { floor.address >= (old floors)[mode].address }
+  claim are_under(firmware, frames, floors)
+
   for function, frame in frames {
-    end = frame.address + firmware.functions[function].size
-    for mode in frame.modes.list() {
-      if end > floors[mode].address {
-        floors[mode] = Floor { address: end, top: FrameId { level, function } }
+    invariant every mode, floor in floors { floor.address >= (old floors)[mode].address }
+    invariant every done, placed in frames {
+      _rest.has(done) or every mode, floor in floors {
+        if placed.modes.has(mode) { placed.address + size_of(firmware, done) <= floor.address }
       }
     }
+
+    end = frame.address + firmware.functions[function].size
+    raise_to(Floor { address: end, top: FrameId { level, function } }, frame.modes, edit floors)
+  }
+}
+
+fn raise_to(lowest: Floor, modes: BitSet, edit floors: [Floor]) {
+  claim every mode, floor in floors {
+    floor.address >= (old floors)[mode].address
+      and (not modes.has(mode) or floor.address >= lowest.address)
+  }
+
+  for mode, edit floor in floors {
+    if modes.has(mode) and floor.address < lowest.address { floor = lowest }
   }
 }

@@ -1,0 +1,81 @@
+// Conditions on neighboring frames, which the layout establishes one level at a time.
+// guarantees.stet shows that they keep all the frames of a stack apart.
+import ./firmware { Call, Firmware, FunctionId, Mode }
+import ./layout { Frame, Frames }
+
+pub spec fn size_of(firmware: Firmware, function: FunctionId) -> Int {
+  if function < firmware.functions.size { firmware.functions[function].size } else { 0 }
+}
+
+// The function has a frame that's active in the mode, and that isn't below the floor.
+pub spec fn is_above(frames: Frames, function: FunctionId, mode: Mode, floor: Int) -> Bool {
+  frames.get(function) is some(frame) and frame.modes.has(mode) and frame.address >= floor
+}
+
+// No frame that's active in the mode reaches past the ceiling.
+pub spec fn are_below(firmware: Firmware, frames: Frames, mode: Mode, ceiling: Int) -> Bool {
+  every function, frame in frames {
+    if frame.modes.has(mode) { frame.address + size_of(firmware, function) <= ceiling }
+  }
+}
+
+// No frame is lost, moves down or loses a mode.
+pub spec fn only_grows(before: Frames, after: Frames) -> Bool {
+  every function, frame in before {
+    after.get(function) is some(later) and later.address >= frame.address and every mode: Mode {
+      if frame.modes.has(mode) { later.modes.has(mode) }
+    }
+  }
+}
+
+// The functions up to and including `last` have the same frames in both.
+pub spec fn agree_up_to(before: Frames, after: Frames, last: FunctionId) -> Bool {
+  every function: FunctionId {
+    if function <= last { identical(before.get(function), after.get(function)) }
+  }
+}
+
+// In each mode that allows the call, the callee's frame is above the caller's.
+pub spec fn call_is_stacked(
+  firmware: Firmware,
+  frames: Frames,
+  caller: FunctionId,
+  call: Call,
+) -> Bool {
+  frame = frames.get(caller) else return true
+  every mode: Mode {
+    if frame.modes.has(mode) and call.modes.has(mode) {
+      is_above(frames, call.callee, mode, frame.address + size_of(firmware, caller))
+    }
+  }
+}
+
+// That holds for every call that the first `count` functions make.
+pub spec fn calls_are_stacked(firmware: Firmware, frames: Frames, count: Int) -> Bool {
+  every caller, function in firmware.functions {
+    if caller < count {
+      every call in function.calls { call_is_stacked(firmware, frames, caller, call) }
+    }
+  }
+}
+
+// In each mode that allows an entry of the level, its frame is above those of all lower levels.
+pub spec fn entries_are_stacked(firmware: Firmware, levels: [Frames], level: Int) -> Bool {
+  0 <= level < min(levels.size, firmware.levels.size)
+    and every entry in firmware.levels[level].entries {
+      every mode: Mode {
+        if entry.modes.has(mode) {
+          levels[level].get(entry.callee) is some(frame)
+            and frame.modes.has(mode)
+            and every lower in 0..level { are_below(firmware, levels[lower], mode, frame.address) }
+        }
+      }
+    }
+}
+
+pub spec fn is_stacked(firmware: Firmware, levels: [Frames]) -> Bool {
+  every level in 0..levels.size {
+    entries_are_stacked(firmware, levels, level)
+      and calls_are_stacked(firmware, levels[level], firmware.functions.size)
+  }
+}
