@@ -3,8 +3,8 @@
 import bitset { BitSet }
 import ./firmware { Call, Firmware, Function, FunctionId, Mode }
 import ./stacking {
-  agree_up_to, are_below, call_is_stacked, calls_are_stacked, is_above, is_stacked, only_grows,
-  size_of,
+  agree_up_to, are_aligned, are_below, end_by, call_is_stacked, calls_are_stacked, is_above,
+  is_stacked, only_grows, size_of,
 }
 
 // `level` is a position in `Firmware.levels`.
@@ -31,13 +31,32 @@ pub fn Layout.end(self, firmware: Firmware, id: FrameId) -> Int {
   @levels[id.level][id.function].address + firmware.functions[id.function].size
 }
 
+spec fn ends_at(firmware: Firmware, layout: Layout, top: FrameId?, end: Int) -> Bool {
+  id = top else return end == firmware.memory.start
+  id.level < layout.levels.size
+    and layout.levels[id.level].get(id.function) is some(frame)
+    and size_of(firmware, id.function) > 0
+    and frame.address + size_of(firmware, id.function) == end
+}
+
 // The non-empty frame that reaches highest, if there is one.
 pub fn Layout.top(self, firmware: Firmware) -> FrameId? {
-  var top: FrameId? = none, top_end = 0
+  var top: FrameId? = none, top_end: Int = firmware.memory.start
   for level, frames in @levels {
+    invariant ends_at(firmware, self, top, top_end)
+    invariant every lower in @levels[..level] { end_by(firmware, lower, top_end) }
+
+    spec end_before = top_end
     for function, frame in frames {
+      invariant ends_at(firmware, self, top, top_end) and top_end >= end_before
+      invariant every done, placed in frames {
+        _rest.has(done)
+          or size_of(firmware, done) == 0
+          or placed.address + size_of(firmware, done) <= top_end
+      }
+
       size = firmware.functions[function].size
-      if size > 0 and (top is none or frame.address + size > top_end) {
+      if size > 0 and frame.address + size > top_end {
         top = FrameId { level, function }
         top_end = frame.address + size
       }
@@ -50,21 +69,39 @@ pub fn Layout.top(self, firmware: Firmware) -> FrameId? {
 // The number of bytes from the start of the memory up to and including the highest byte of any
 // frame.
 pub fn Layout.total(self, firmware: Firmware) -> Int {
+  // No frame has a byte past the total, and unless that's 0, one of them ends just there.
+  claim every frames in @levels { end_by(firmware, frames, firmware.memory.start + result) }
+  claim result == 0 or any frames in @levels {
+    any function, frame in frames {
+      size_of(firmware, function) > 0
+        and frame.address + size_of(firmware, function) == firmware.memory.start + result
+    }
+  }
+
   top = @top(firmware) else return 0
   @end(firmware, top) - firmware.memory.start
 }
 
-pub fn Layout.fits(self, firmware: Firmware) -> Bool { @total(firmware) <= firmware.memory.size() }
+pub fn Layout.fits(self, firmware: Firmware) -> Bool {
+  claim result == every frames in @levels { end_by(firmware, frames, firmware.memory.end) }
+
+  @total(firmware) <= firmware.memory.size()
+}
 
 pub fn lay_out(firmware: Firmware) -> Layout {
   claim result.levels.size == firmware.levels.size and is_stacked(firmware, result.levels)
+  claim every frames in result.levels { are_aligned(firmware, frames) }
 
   // For each mode, the first address that's clear of the levels placed so far.
   var floors = List.filled(firmware.modes.size, Floor { address: firmware.memory.start, top: none })
   var levels = List<Frames>()
   for level in 0..firmware.levels.size {
     invariant levels.size == level and is_stacked(firmware, levels)
-    invariant every frames in levels { are_under(firmware, frames, floors) }
+    invariant every frames in levels {
+      are_under(firmware, frames, floors) and are_aligned(firmware, frames)
+    }
+
+    invariant every floor in floors { floor.address >= firmware.memory.start }
 
     var frames = place_entries(firmware, firmware.levels[level].entries, floors)
     place_calls(firmware, level, edit frames)
@@ -89,7 +126,9 @@ spec fn clears_floors(frames: Frames, entry: Call, floors: [Floor]) -> Bool {
 
 // An entry has to clear the lower levels only in the modes in which it can run.
 fn place_entries(firmware: Firmware, entries: [Call], floors: [Floor]) -> Frames {
+  proved require every floor in floors { floor.address >= firmware.memory.start }
   claim every entry in entries { clears_floors(result, entry, floors) }
+  claim are_aligned(firmware, result)
 
   var frames = Frames()
   for at, entry in entries {
@@ -112,6 +151,8 @@ fn place_entries(firmware: Firmware, entries: [Call], floors: [Floor]) -> Frames
 
 // Callers come first, so a frame has its final address and modes by the time that its turn comes.
 fn place_calls(firmware: Firmware, level: Size, edit frames: Frames) {
+  proved require are_aligned(firmware, frames)
+  claim are_aligned(firmware, frames)
   claim only_grows(old frames, frames)
   claim calls_are_stacked(firmware, frames, firmware.functions.size)
 
@@ -124,6 +165,8 @@ fn place_calls(firmware: Firmware, level: Size, edit frames: Frames) {
 
 fn place_callees(firmware: Firmware, caller: FrameId, edit frames: Frames) {
   require caller.function < firmware.functions.size
+  proved require are_aligned(firmware, frames)
+  claim are_aligned(firmware, frames)
   claim only_grows(old frames, frames) and agree_up_to(old frames, frames, caller.function)
   claim every call in firmware.functions[caller.function].calls {
     call_is_stacked(firmware, frames, caller.function, call)
@@ -152,6 +195,8 @@ fn reserve(
   modes: BitSet,
   floor: Floor,
 ) {
+  proved require are_aligned(firmware, frames), floor.address >= firmware.memory.start
+  claim are_aligned(firmware, frames)
   claim only_grows(old frames, frames)
   claim every mode: Mode {
     if modes.has(mode) { is_above(frames, function, mode, floor.address) }

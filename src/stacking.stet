@@ -19,6 +19,22 @@ pub spec fn are_below(firmware: Firmware, frames: Frames, mode: Mode, ceiling: I
   }
 }
 
+// No frame has a byte at this address or above it. An empty frame has no bytes.
+pub spec fn end_by(firmware: Firmware, frames: Frames, address: Int) -> Bool {
+  every function, frame in frames {
+    size_of(firmware, function) == 0 or frame.address + size_of(firmware, function) <= address
+  }
+}
+
+// No frame begins before the memory does, and each that has any bytes is aligned as it asks.
+pub spec fn are_aligned(firmware: Firmware, frames: Frames) -> Bool {
+  every id, frame in frames {
+    firmware.functions.get(id) is some(function)
+      and frame.address >= firmware.memory.start
+      and (function.size == 0 or frame.address % function.alignment == 0)
+  }
+}
+
 // No frame is lost, moves down or loses a mode.
 pub spec fn only_grows(before: Frames, after: Frames) -> Bool {
   every function, frame in before {
