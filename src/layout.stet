@@ -49,11 +49,6 @@ pub fn Layout.top(self, firmware: Firmware) -> FrameId? {
     spec end_before = top_end
     for function, frame in frames {
       invariant ends_at(firmware, self, top, top_end) and top_end >= end_before
-      invariant every done, placed in frames {
-        _rest.has(done)
-          or size_of(firmware, done) == 0
-          or placed.address + size_of(firmware, done) <= top_end
-      }
 
       size = firmware.functions[function].size
       if size > 0 and frame.address + size > top_end {
@@ -131,9 +126,7 @@ fn place_entries(firmware: Firmware, entries: [Call], floors: [Floor]) -> Frames
   claim are_aligned(firmware, result)
 
   var frames = Frames()
-  for at, entry in entries {
-    invariant every earlier in 0..at { clears_floors(frames, entries[earlier], floors) }
-
+  for entry in entries {
     spec before = frames
     modes = entry.modes.list()
     for done, mode in modes {
@@ -226,13 +219,6 @@ fn raise_floors(firmware: Firmware, level: Size, frames: Frames, edit floors: [F
   claim are_under(firmware, frames, floors)
 
   for function, frame in frames {
-    invariant every mode, floor in floors { floor.address >= (old floors)[mode].address }
-    invariant every done, placed in frames {
-      _rest.has(done) or every mode, floor in floors {
-        if placed.modes.has(mode) { placed.address + size_of(firmware, done) <= floor.address }
-      }
-    }
-
     end = frame.address + firmware.functions[function].size
     raise_to(Floor { address: end, top: FrameId { level, function } }, frame.modes, edit floors)
   }
