@@ -1,5 +1,6 @@
 import ./description
 import ./layout { lay_out }
+import ./sketch { Activation, Sketch }
 
 test "the chain shows padding, and says when no one mode runs it" {
   firmware = description.read("""
@@ -33,3 +34,26 @@ test "a tiny frame is drawn as a line, and an empty one not at all" {
   expect picture(998, 1, 1000) == "...............................|"
   expect picture(0, 0, 0) == "................................"
 }
+
+test "the printed map and total are those of the model" (sketch: Sketch) {
+  firmware = description.read(sketch.text())
+  text = memory_map(firmware, lay_out(firmware))
+  lines = text.lines()
+  var printed = Map<Activation, Int>(), end = sketch.start()
+  for line in lines.filter(line => line.starts_with("0x")) {
+    [first, last, bytes, _, priority, name, ..] = line.words().list() else panic("a short row")
+    activation = Activation { priority: number(priority), function: number(name[1..]) }
+    size = sketch.size(activation.function)
+    address = first[2..].parse_digits(16) else panic("not an address")
+
+    expect not printed.has(activation) and number(bytes) == size
+    expect last == if size == 0 { "-" } else { "0x{(address + size - 1).hex(4)}" }
+    printed[activation] = address
+    if size > 0 { end = max(end, address + size) }
+  }
+
+  expect printed == sketch.lowest_addresses()
+  expect lines.any(line => line.starts_with("Total: {end - sketch.start()} byte"))
+}
+
+fn number(word: Str) -> Int { word.to_int() else panic("not a number") }

@@ -1,0 +1,46 @@
+#!/bin/sh
+# Runs the built program, $PROGRAM, on firmware far larger than a controller's.
+set -eu
+
+expect_text() {
+  grep -qF -- "$2" "$1" || { echo "expected '$2' in $1, but got: $(tail -c 500 "$1")"; exit 1; }
+}
+
+# A ladder of 20,000 rungs, in which both functions of a rung call both of the next, has 2^20000
+# paths. Four levels climb it. Its longest path takes the 5-byte function of every rung.
+awk 'BEGIN {
+  print "modes x y"
+  for (i = 0; i < 20000; i++) {
+    print "function a" i " 5"
+    print "function b" i " 3"
+    if (i > 0) print "call a" i - 1 " -> a" i " b" i
+    if (i > 0) print "call b" i - 1 " -> b" i " a" i
+  }
+  print "start a0"
+  print "interrupt a0 priority 1 in x"
+  print "interrupt a0 priority 2 in y"
+  print "interrupt a0 priority 3"
+}' > ladder
+"$PROGRAM" ladder > out
+expect_text out 'Total: 300,000 bytes, from 0x0000 to 0x493df'
+expect_text out 'Never called, so no frame: b0'
+expect_text out 'found every pattern intact'
+[ "$(grep -c '^ *0x' out)" = $((4 * 39999)) ]
+
+# A cycle is named in full, however long it is.
+awk 'BEGIN {
+  for (i = 0; i < 100000; i++) print "function f" i " 1\ncall f" i " -> f" (i + 1) % 100000
+  print "start f0"
+}' > ring
+code=0
+"$PROGRAM" ring > out 2> err || code=$?
+[ "$code" = 1 ]
+[ ! -s out ]
+expect_text err 'f0 -> f1 -> f2'
+expect_text err 'f99998 -> f99999 -> f0'
+
+# Huge frames cut the random part of the check short.
+printf 'function a 0x4000000\nfunction b 0x4000000\ncall a -> b\nstart a\n' > huge
+"$PROGRAM" huge > out
+expect_text out 'Total: 134,217,728 bytes'
+expect_text out 'found every pattern intact'
