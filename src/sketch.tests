@@ -107,6 +107,42 @@ pub fn Sketch.stacks(self) -> List<List<Activation>> {
   "abc".bytes.flat_map(mode => @stacks_in(mode))
 }
 
+// Names the modes that pass the test, as in "a c".
+fn modes_where(is_wanted: fn(u8) -> Bool) -> Text {
+  "abc".bytes.filter(is_wanted).map(mode => "{Char(mode)}").join(" ")
+}
+
+// Everything that can run, with the modes in which it can.
+pub fn Sketch.modes_that_run(self) -> Map<Activation, Text> {
+  var running = Set<(Activation, u8)>()
+  for mode in "abc".bytes {
+    for stack in @stacks_in(mode) { running.add((stack[stack.size - 1], mode)) }
+  }
+
+  Map.of(running.keys(), ((activation, _)) => {
+    (activation, modes_where(mode => running.has((activation, mode))))
+  })
+}
+
+pub fn Sketch.modes_that_enter(self, activation: Activation) -> Text {
+  entries = @entries().filter(entry => {
+    entry.priority == activation.priority and entry.function == activation.function
+  })
+
+  modes_where(mode => entries.any(entry => entry.guard.modes.has(mode)))
+}
+
+pub fn Sketch.modes_that_call(self, caller: Int, callee: Int) -> Text {
+  modes_where(mode => {
+    @calls().any(((from, to, guard)) => (from, to) == (caller, callee) and guard.modes.has(mode))
+  })
+}
+
+pub fn Sketch.never_called(self) -> List<Int> {
+  called = Set.of(@stacks().map(stack => stack[stack.size - 1].function))
+  List.filled_by(function_count, function => function).filter(function => not called.has(function))
+}
+
 // The lowest addresses at which every stack rises, found by pushing frames up until none moves.
 pub fn Sketch.lowest_addresses(self) -> Map<Activation, Int> {
   stacks = @stacks()
