@@ -5,7 +5,8 @@ import cli
 import io
 import system
 import ./description
-import ./layout
+import ./firmware { Firmware }
+import ./layout { Layout }
 import ./report
 import ./simulation
 
@@ -47,7 +48,10 @@ fn print(text: Str) {
 fn run(options: Options) {
   input = read_input(options.file) catch e { fail Failure { fault: :read_failed, message: "{e}" } }
   firmware = description.read(input) catch e { fail Failure { fault: :refused, message: "{e}" } }
-  placed = layout.lay_out(firmware)
+  print_and_check(firmware, layout.lay_out(firmware))
+}
+
+fn print_and_check(firmware: Firmware, placed: Layout) {
   chain = report.longest_chain(firmware, placed)
   if not placed.fits(firmware) {
     print(chain)  // It shows what has to shrink. A map is left out, so that nobody builds from it.
@@ -65,11 +69,25 @@ fn run(options: Options) {
   print("Checked: {call_count.with_noun("simulated call")} found every pattern intact\n")
 }
 
+fn report_failure(failure: Failure) -> u8 {
+  io.report(failure.fault.exit_code, "overlay: {system.unquoted_line(failure.message)}")
+}
+
 fn main() -> u8 {
-  options = cli.read<Options>("overlay") catch e { return cli.report(e) }
-  run(options) catch failure {
-    return io.report(failure.fault.exit_code, "overlay: {system.unquoted_line(failure.message)}")
+  // A failed check always ends the command with 4, and nothing else does.
+  claim (result == 4) == (simulation.run failed _)
+
+  // Unless it's only asked for help, the command succeeds only after a check has passed.
+  claim result != 0 or not run called or simulation.run returned _
+
+  // The layout that's printed is the one that the proofs are about, and it fits in the memory.
+  claim before report.memory_map(firmware, placed) {
+    any layout.lay_out(given) returned laid_out {
+      identical(given, firmware) and identical(laid_out, placed)
+    } and placed.fits(firmware)
   }
 
+  options = cli.read<Options>("overlay") catch e { return cli.report(e) }
+  run(options) catch failure { return report_failure(failure) }
   0
 }

@@ -50,6 +50,36 @@ test "the frames may fill the memory, but not pass its last byte" with scenarios
   })
 }
 
+// No input leads to a wrong layout, so this stands in for main with one that has been damaged.
+fn main_with_overlap() -> u8 {
+  firmware = description.read("function a 4\nfunction b 4\nstart a\ncall a -> b") catch e {
+    panic("{e}")
+  }
+
+  var placed = layout.lay_out(firmware)
+  placed.levels[0][1].address = 3
+  print_and_check(firmware, placed) catch failure { return report_failure(failure) }
+  0
+}
+
+test "a layout that fails its check ends the tool with 4, and isn't called checked" with scenarios {
+  scenarios.run(main_with_overlap, autostart: false, () => {
+    result = run_command("")
+    expect result.exit_code == 4
+    expect result.stdout.starts_with("Memory map\n") and not result.stdout.contains("Checked")
+    expect result.stderr
+      == "overlay: don't use this layout, as its check failed: "
+        + "a at priority 0 had its byte at 0x0003 overwritten\n"
+  })
+}
+
+test "a wrong command line ends the tool with 2" with scenarios {
+  with_tool(() => {
+    result = run_command(each("--map brakes.txt", "brakes.txt brakes.txt"))
+    expect result.exit_code == 2 and result.stdout == "" and result.stderr.starts_with("overlay: ")
+  })
+}
+
 test "a missing file is reported" with scenarios {
   with_tool(() => {
     expect run_command("x")
