@@ -33,7 +33,7 @@ That prints:
           0     20   74  interrupt tester_request priority 1 in diagnostics
           0      6   80    -> checksum
 
-    Checked: 3,851 simulated calls found every pattern intact
+    Checked: 3,364 simulated calls found every pattern intact
 
 ## Describing the firmware
 The lines can come in any order, and `#` begins a comment. Numbers are decimal, or hexadecimal after

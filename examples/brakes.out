@@ -21,4 +21,4 @@ Padding  Bytes  Sum  Step
       0     20   74  interrupt tester_request priority 1 in diagnostics
       0      6   80    -> checksum
 
-Checked: 3,851 simulated calls found every pattern intact
+Checked: 3,364 simulated calls found every pattern intact

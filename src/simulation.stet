@@ -104,6 +104,10 @@ fn run_random_stack(firmware: Firmware, edit machine: Machine, edit rng: random.
       call = calls[rng.below(calls.size)]
       if not call.modes.has_any(possible_modes) { break }
 
+      // If a call that rules out a mode were always made, no interrupt of that mode would ever find
+      // the caller running.
+      if not call.modes.has_all(possible_modes) and rng.below(4) == 0 { break }
+
       possible_modes.retain_all(call.modes)
       machine.enter(FrameId { level, function: call.callee })
       caller = call.callee

@@ -5,17 +5,17 @@ import ./layout { FrameId }
 
 const function_count = 6
 
-type Index = Int where 0 <= it < function_count
-type Priority = Int where 0 <= it <= 2
+pub type Index = Int where 0 <= it < function_count
+pub type Priority = Int where 0 <= it <= 2
 type Bytes = Int where 0 <= it <= 9
 type Shift = Int where 0 <= it <= 3
 
-table Guard | suffix: Str | modes: Str {
-  always    | ""          | "abc"
-  a         | " in a"     | "a"
-  b         | " in b"     | "b"
-  a_or_c    | " in a c"   | "ac"
-  b_or_c    | " in c b"   | "bc"
+pub table Guard | suffix: Str | modes: Str {
+  always        | ""          | "abc"
+  a             | " in a"     | "a"
+  b             | " in b"     | "b"
+  a_or_c        | " in a c"   | "ac"
+  b_or_c        | " in c b"   | "bc"
 }
 
 // A call goes from the lower of two indexes to the higher, so there's no recursion.
@@ -28,6 +28,18 @@ pub type Sketch {
   links: List<Link>,
   first_entry: Entry,
   other_entries: List<Entry>,
+}
+
+// A sketch with chosen calls and entries, in which every function has 4 bytes.
+pub fn Sketch.of(calls: [(Index, Index, Guard)], entries: [(Index, Priority, Guard)]) -> Sketch {
+  all_entries = entries.map(((function, priority, guard)) => Entry { function, priority, guard })
+  Sketch {
+    memory_start: 0,
+    storage: [(4, 0); function_count],
+    links: calls.map(((caller, callee, guard)) => Link { ends: (caller, callee), guard }),
+    first_entry: all_entries[0],
+    other_entries: copy all_entries[1..],
+  }
 }
 
 // A function that's running at a priority.
