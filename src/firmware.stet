@@ -1,6 +1,6 @@
 // The firmware that's to be laid out: its functions, who calls whom, and where running can begin.
 import bitset { BitSet }
-import graph
+import ./call_order
 
 // Controllers have addresses of at most 32 bits.
 pub const address_space = 1 << 32
@@ -64,27 +64,43 @@ pub fn Firmware.new(
   take functions: List<Function>,
   take levels: List<Level>,
 ) -> Firmware {
-  var new_ids = List<FunctionId>.filled(functions.size, 0)
-  order = callers_first(functions)
-  for new_id, old_id in order { new_ids[old_id] = new_id }
-
-  for edit function in functions { renumber(edit function.calls, new_ids) }
-  for edit level in levels { renumber(edit level.entries, new_ids) }
-  levels.sort_by(level => level.priority)
-
-  Firmware { memory, modes, functions: order.map(old_id => functions[old_id]), levels }
-}
-
-fn callers_first(functions: [Function]) -> List<u32> {
-  calls = graph.Graph.of(functions, (edges, function) => {
-    for call in function.calls { edges.add(call.callee) }
-  })
-
-  callees_first = calls.reverse_toposort() catch cycle {
-    fail Recursion { cycle: cycle.nodes.map(id => functions[id].name) }
+  // Nothing is refused as recursion but a cycle of calls that's really there, and that's named.
+  claim if fails {
+    fails Recursion { cycle } and names_a_cycle(old functions, cycle)
   }
 
-  callees_first.reversed()
+  // No cycle gets through.
+  claim if succeeds {
+    every ids: List<FunctionId> { not call_order.is_cycle(old functions, ids) }
+  }
+
+  order = call_order.callers_first(functions) catch cycle {
+    fail Recursion { cycle: cycle.ids.map(id => functions[id].name) }
+  }
+
+  prove every ids: List<FunctionId> { not call_order.is_cycle(functions, ids) } by {
+    call_order.order_rules_out_cycle(functions, order, ids)
+  }
+
+  for edit function in functions { renumber(edit function.calls, order.positions) }
+  for edit level in levels { renumber(edit level.entries, order.positions) }
+  levels.sort_by(level => level.priority)
+
+  Firmware { memory, modes, functions: order.ids.map(old_id => functions[old_id]), levels }
+}
+
+spec fn calls_by_name(functions: [Function], caller: Text, callee: Text) -> Bool {
+  any function in functions {
+    function.name == caller and any call in function.calls {
+      call.callee < functions.size and functions[call.callee].name == callee
+    }
+  }
+}
+
+spec fn names_a_cycle(functions: [Function], names: [Text]) -> Bool {
+  names.size > 0
+    and calls_by_name(functions, names[names.size - 1], names[0])
+    and every at in 1..names.size { calls_by_name(functions, names[at - 1], names[at]) }
 }
 
 fn renumber(edit calls: [Call], new_ids: [FunctionId]) {

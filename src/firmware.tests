@@ -33,7 +33,7 @@ test "a real cycle is named, or else every call is kept" (calls: List<(Few, Few)
   given = calls.map(((caller, callee)) => "f{caller} f{callee}")
   firmware = with_calls(calls) catch recursion {
     cycle = recursion.cycle
-    expect not cycle.is_empty()
+    expect not cycle.is_empty() and Set.of(cycle).size == cycle.size
     for at, name in cycle { expect given.has("{name} {cycle[(at + 1) % cycle.size]}") }
     return
   }
