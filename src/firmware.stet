@@ -35,6 +35,7 @@ pub type Firmware {
   pub readonly modes: List<Text>,
   pub readonly functions: List<Function>,
   pub readonly levels: List<Level>,
+  pub readonly new_ids: ProofOnly<List<FunctionId>>,  // Where each declared function went.
 } where has_callers_first(functions), has_rising_priorities(levels)
 
 // Each function calls the next, and the last calls the first.
@@ -64,6 +65,14 @@ pub fn Firmware.new(
   take functions: List<Function>,
   take levels: List<Level>,
 ) -> Firmware {
+  // No function, level, call, entry or mode is lost, changed or made up.
+  claim if succeeds {
+    result.memory == memory
+      and result.modes == old modes
+      and keeps_functions(result, old functions)
+      and keeps_levels(result, old levels)
+  }
+
   // Nothing is refused as recursion but a cycle of calls that's really there, and that's named.
   claim if fails {
     fails Recursion { cycle } and names_a_cycle(old functions, cycle)
@@ -86,7 +95,43 @@ pub fn Firmware.new(
   for edit level in levels { renumber(edit level.entries, order.positions) }
   levels.sort_by(level => level.priority)
 
-  Firmware { memory, modes, functions: order.ids.map(old_id => functions[old_id]), levels }
+  sorted = order.ids.map(old_id => functions[old_id])
+  Firmware { memory, modes, functions: sorted, levels, new_ids: proof_only(order.positions) }
+}
+
+// These are the same calls, in the same modes, but for their callees' new ids.
+pub spec fn are_renumbered(declared: [Call], kept: [Call], new_ids: [FunctionId]) -> Bool {
+  kept.size == declared.size and every at, call in declared {
+    new_ids.get(call.callee) == kept[at].callee and identical(kept[at].modes, call.modes)
+  }
+}
+
+// Each declared function has a place of its own in the firmware, which has no others.
+pub spec fn keeps_functions(firmware: Firmware, declared: [Function]) -> Bool {
+  new_ids = firmware.new_ids
+  new_ids.size == declared.size
+    and every id in 0..firmware.functions.size { new_ids.has(id) }
+    and every id, function in declared {
+      every other in 0..id { new_ids[other] != new_ids[id] }
+        and firmware.functions.get(new_ids[id]) is some(kept)
+        and (kept.name, kept.size, kept.alignment)
+          == (function.name, function.size, function.alignment)
+        and are_renumbered(function.calls, kept.calls, new_ids)
+    }
+}
+
+pub spec fn is_same_level(declared: Level, kept: Level, new_ids: [FunctionId]) -> Bool {
+  kept.priority == declared.priority and are_renumbered(declared.entries, kept.entries, new_ids)
+}
+
+// Each declared level is in the firmware, which has no others.
+pub spec fn keeps_levels(firmware: Firmware, declared: [Level]) -> Bool {
+  every level in declared {
+    any kept in firmware.levels { is_same_level(level, kept, firmware.new_ids) }
+  }
+    and every kept in firmware.levels {
+      any level in declared { is_same_level(level, kept, firmware.new_ids) }
+    }
 }
 
 spec fn calls_by_name(functions: [Function], caller: Text, callee: Text) -> Bool {
@@ -104,5 +149,7 @@ spec fn names_a_cycle(functions: [Function], names: [Text]) -> Bool {
 }
 
 fn renumber(edit calls: [Call], new_ids: [FunctionId]) {
+  claim are_renumbered(old calls, calls, new_ids)
+
   for edit call in calls { call.callee = new_ids[call.callee] }
 }

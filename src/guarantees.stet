@@ -3,16 +3,16 @@ import ./firmware { Call, Firmware, FunctionId, Mode }
 import ./layout { FrameId, Layout, lay_out }
 import ./stacking { is_stacked, size_of }
 
-spec fn allows(calls: [Call], callee: FunctionId, mode: Mode) -> Bool {
+pub spec fn allows(calls: [Call], callee: FunctionId, mode: Mode) -> Bool {
   any call in calls { call.callee == callee and call.modes.has(mode) }
 }
 
-spec fn is_entry(firmware: Firmware, mode: Mode, id: FrameId) -> Bool {
+pub spec fn is_entry(firmware: Firmware, mode: Mode, id: FrameId) -> Bool {
   id.level < firmware.levels.size and allows(firmware.levels[id.level].entries, id.function, mode)
 }
 
 // The upper frame can begin while the lower is running, by interrupting it or by a call.
-spec fn can_follow(firmware: Firmware, mode: Mode, lower: FrameId, upper: FrameId) -> Bool {
+pub spec fn can_follow(firmware: Firmware, mode: Mode, lower: FrameId, upper: FrameId) -> Bool {
   if lower.level < upper.level { return is_entry(firmware, mode, upper) }
   lower.level == upper.level
     and lower.function < firmware.functions.size
@@ -43,7 +43,7 @@ spec fn lies_below(firmware: Firmware, layout: Layout, lower: FrameId, upper: Fr
     and low + size_of(firmware, lower.function) <= high
 }
 
-spec fn keeps_apart(firmware: Firmware, layout: Layout, stack: [FrameId]) -> Bool {
+pub spec fn keeps_apart(firmware: Firmware, layout: Layout, stack: [FrameId]) -> Bool {
   every upper in 0..stack.size {
     address_of(layout, stack[upper]) is not none
       and every lower in 0..upper { lies_below(firmware, layout, stack[lower], stack[upper]) }
