@@ -2,9 +2,13 @@
 // frames that can be active beneath it.
 import bitset { BitSet }
 import ./firmware { Call, Firmware, Function, FunctionId, Mode }
+import ./guarantees { allows }
 import ./stacking {
   agree_up_to, are_aligned, are_below, end_by, call_is_stacked, calls_are_stacked, is_above,
   is_stacked, only_grows, size_of,
+}
+import ./support {
+  calls_explain, explanations_add_up, has_mode, has_not_moved, is_first_fit, is_tight,
 }
 
 // `level` is a position in `Firmware.levels`.
@@ -86,6 +90,7 @@ pub fn Layout.fits(self, firmware: Firmware) -> Bool {
 pub fn lay_out(firmware: Firmware) -> Layout {
   claim result.levels.size == firmware.levels.size and is_stacked(firmware, result.levels)
   claim every frames in result.levels { are_aligned(firmware, frames) }
+  claim is_tight(firmware, result.levels)
 
   // For each mode, the first address that's clear of the levels placed so far.
   var floors = List.filled(firmware.modes.size, Floor { address: firmware.memory.start, top: none })
@@ -97,9 +102,13 @@ pub fn lay_out(firmware: Firmware) -> Layout {
     }
 
     invariant every floor in floors { floor.address >= firmware.memory.start }
+    invariant is_tight(firmware, levels)
+    invariant every mode, floor in floors { is_real(firmware, levels, mode, floor) }
 
     var frames = place_entries(firmware, firmware.levels[level].entries, floors)
+    spec entries = frames
     place_calls(firmware, level, edit frames)
+    proof level_is_tight(firmware, levels, floors, entries, frames)
     raise_floors(firmware, level, frames, edit floors)
     levels.push(frames)
   }
@@ -109,6 +118,63 @@ pub fn lay_out(firmware: Firmware) -> Layout {
 
 spec fn are_under(firmware: Firmware, frames: Frames, floors: [Floor]) -> Bool {
   every mode, floor in floors { are_below(firmware, frames, mode, floor.address) }
+}
+
+// The floor is the start of the memory, or the end of a frame that can be active in the mode.
+spec fn is_real(firmware: Firmware, levels: [Frames], mode: Mode, floor: Floor) -> Bool {
+  top = floor.top else return floor.address == firmware.memory.start
+  top.level < levels.size and is_end_in(firmware, top.level, levels[top.level], mode, floor)
+}
+
+spec fn is_end_in(
+  firmware: Firmware,
+  level: Size,
+  frames: Frames,
+  mode: Mode,
+  floor: Floor,
+) -> Bool {
+  floor.top is some(top)
+    and top.level == level
+    and frames.get(top.function) is some(frame)
+    and frame.modes.has(mode)
+    and floor.address == frame.address + size_of(firmware, top.function)
+}
+
+spec fn rests_on(firmware: Firmware, function: FunctionId, frame: Frame, floor: Floor) -> Bool {
+  frame.rests_on == floor.top and is_first_fit(firmware, function, floor.address, frame.address)
+}
+
+// Each frame is an entry in all of its modes, and rests on the floor of one of them.
+spec fn are_entries(firmware: Firmware, entries: [Call], floors: [Floor], frames: Frames) -> Bool {
+  every function, frame in frames {
+    every mode: Mode {
+      if frame.modes.has(mode) { allows(entries, function, mode) }
+    }
+      and any mode in 0..floors.size {
+        allows(entries, function, mode) and rests_on(firmware, function, frame, floors[mode])
+      }
+  }
+}
+
+proof fn level_is_tight(
+  firmware: Firmware,
+  lower: [Frames],
+  floors: [Floor],
+  entries: Frames,
+  frames: Frames,
+) {
+  require lower.size < firmware.levels.size, is_tight(firmware, lower)
+  require every mode, floor in floors { is_real(firmware, lower, mode, floor) }
+  require are_entries(firmware, firmware.levels[lower.size].entries, floors, entries)
+  require calls_explain(firmware, lower.size, entries, frames, firmware.functions.size)
+
+  claim is_tight(firmware, lower + [frames])
+
+  prove support.modes_are_needed(firmware, lower.size, frames)
+  prove support.are_held_up(firmware, lower + [frames], lower.size, frames)
+  prove every level in 0..lower.size {
+    support.are_held_up(firmware, lower + [frames], level, lower[level])
+  }
 }
 
 spec fn clears_floors(frames: Frames, entry: Call, floors: [Floor]) -> Bool {
@@ -124,13 +190,16 @@ fn place_entries(firmware: Firmware, entries: [Call], floors: [Floor]) -> Frames
   proved require every floor in floors { floor.address >= firmware.memory.start }
   claim every entry in entries { clears_floors(result, entry, floors) }
   claim are_aligned(firmware, result)
+  claim are_entries(firmware, entries, floors, result)
 
   var frames = Frames()
   for entry in entries {
+    invariant are_entries(firmware, entries, floors, frames)
+
     spec before = frames
     modes = entry.modes.list()
     for done, mode in modes {
-      invariant only_grows(before, frames)
+      invariant only_grows(before, frames) and are_entries(firmware, entries, floors, frames)
       invariant every earlier in modes[..done] {
         earlier < floors.size and is_above(frames, entry.callee, earlier, floors[earlier].address)
       }
@@ -148,11 +217,21 @@ fn place_calls(firmware: Firmware, level: Size, edit frames: Frames) {
   claim are_aligned(firmware, frames)
   claim only_grows(old frames, frames)
   claim calls_are_stacked(firmware, frames, firmware.functions.size)
+  claim calls_explain(firmware, level, old frames, frames, firmware.functions.size)
 
   for caller in 0..firmware.functions.size {
     invariant only_grows(old frames, frames) and calls_are_stacked(firmware, frames, caller)
+    invariant calls_explain(firmware, level, old frames, frames, caller)
 
+    spec before = frames
     place_callees(firmware, FrameId { level, function: caller }, edit frames)
+    proof explanations_add_up(
+      firmware,
+      FrameId { level, function: caller },
+      old frames,
+      before,
+      frames,
+    )
   }
 }
 
@@ -165,6 +244,8 @@ fn place_callees(firmware: Firmware, caller: FrameId, edit frames: Frames) {
     call_is_stacked(firmware, frames, caller.function, call)
   }
 
+  claim calls_explain(firmware, caller.level, old frames, frames, caller.function + 1)
+
   function = firmware.functions[caller.function]
   frame = copy (frames.get(caller.function) else return)
   floor = Floor { address: frame.address + function.size, top: caller }
@@ -174,9 +255,23 @@ fn place_callees(firmware: Firmware, caller: FrameId, edit frames: Frames) {
       call_is_stacked(firmware, frames, caller.function, function.calls[earlier])
     }
 
+    invariant calls_explain(firmware, caller.level, old frames, frames, caller.function + 1)
+
     var modes = copy call.modes
     modes.retain_all(frame.modes)
-    if not modes.is_empty() { reserve(firmware, edit frames, call.callee, modes, floor) }
+    if modes.is_empty() { continue }
+
+    spec before = frames
+    prove any mode: Mode { modes.has(mode) }
+    reserve(firmware, edit frames, call.callee, modes, floor)
+    prove every mode: Mode {
+      if modes.has(mode) {
+        support.is_called_by(firmware, frames, caller.function, call.callee, mode)
+      }
+    }
+
+    prove calls_explain(firmware, caller.level, before, frames, caller.function + 1)
+    proof explanations_add_up(firmware, caller, old frames, before, frames)
   }
 }
 
@@ -199,6 +294,13 @@ fn reserve(
     other == function or identical(frames.get(other), (old frames).get(other))
   }
 
+  // The frame gains no other modes, and moves only as far as the floor forces it to.
+  claim frames.get(function) is some(frame)
+    and (has_not_moved(old frames, function, frame) or rests_on(firmware, function, frame, floor))
+    and every mode: Mode {
+      if frame.modes.has(mode) { modes.has(mode) or has_mode(old frames, function, mode) }
+    }
+
   address = first_fit(firmware.functions[function], floor.address)
   edit frame =
     frames.get_or_insert(function, Frame { address, modes: BitSet.new(), rests_on: floor.top })
@@ -217,6 +319,9 @@ fn first_fit(function: Function, floor: Int) -> Int {
 fn raise_floors(firmware: Firmware, level: Size, frames: Frames, edit floors: [Floor]) {
   claim every mode, floor in floors { floor.address >= (old floors)[mode].address }
   claim are_under(firmware, frames, floors)
+  claim every mode, floor in floors {
+    floor == (old floors)[mode] or is_end_in(firmware, level, frames, mode, floor)
+  }
 
   for function, frame in frames {
     end = frame.address + firmware.functions[function].size
@@ -228,6 +333,7 @@ fn raise_to(lowest: Floor, modes: BitSet, edit floors: [Floor]) {
   claim every mode, floor in floors {
     floor.address >= (old floors)[mode].address
       and (not modes.has(mode) or floor.address >= lowest.address)
+      and (floor == (old floors)[mode] or (modes.has(mode) and floor == lowest))
   }
 
   for mode, edit floor in floors {

@@ -1,0 +1,145 @@
+// Conditions on what holds each frame up, which the layout establishes one level at a time.
+// lowest.stet shows that they leave no frame higher than it has to be.
+import ./firmware { Call, Firmware, FunctionId, Mode }
+import ./guarantees { allows, can_follow, is_entry }
+import ./layout { Frame, FrameId, Frames }
+import ./stacking { agree_up_to, only_grows, size_of }
+
+// The address is the floor, plus just the padding that the function's alignment needs.
+pub spec fn is_first_fit(firmware: Firmware, id: FunctionId, floor: Int, address: Int) -> Bool {
+  function = firmware.functions.get(id) else return false
+  if function.size == 0 { return address == floor }
+  floor <= address < floor + function.alignment and address % function.alignment == 0
+}
+
+pub spec fn has_mode(frames: Frames, function: FunctionId, mode: Mode) -> Bool {
+  frames.get(function) is some(frame) and frame.modes.has(mode)
+}
+
+// The function had a frame before, at the same address and for the same reason.
+pub spec fn has_not_moved(before: Frames, function: FunctionId, frame: Frame) -> Bool {
+  before.get(function) is some(earlier)
+    and earlier.address == frame.address
+    and earlier.rests_on == frame.rests_on
+}
+
+// The frame lies just above that of a caller, which is among the first `count` functions.
+pub spec fn rests_on_caller(
+  firmware: Firmware,
+  frames: Frames,
+  id: FrameId,
+  frame: Frame,
+  count: Int,
+) -> Bool {
+  frame.rests_on is some(caller)
+    and caller.level == id.level
+    and caller.function < count
+    and frames.get(caller.function) is some(lower)
+    and is_first_fit(
+      firmware,
+      id.function,
+      lower.address + size_of(firmware, caller.function),
+      frame.address,
+    )
+    and any mode: Mode {
+      is_called_by(firmware, frames, caller.function, id.function, mode)
+    }
+}
+
+pub spec fn is_called_by(
+  firmware: Firmware,
+  frames: Frames,
+  caller: FunctionId,
+  callee: FunctionId,
+  mode: Mode,
+) -> Bool {
+  caller < callee
+    and caller < firmware.functions.size
+    and has_mode(frames, caller, mode)
+    and allows(firmware.functions[caller].calls, callee, mode)
+}
+
+pub spec fn is_called(firmware: Firmware, frames: Frames, callee: FunctionId, mode: Mode) -> Bool {
+  any caller in 0..callee { is_called_by(firmware, frames, caller, callee, mode) }
+}
+
+// Whatever has changed since `before` is owed to a call by one of the first `count` functions.
+pub spec fn calls_explain(
+  firmware: Firmware,
+  level: Size,
+  before: Frames,
+  frames: Frames,
+  count: Int,
+) -> Bool {
+  every function, frame in frames {
+    has_not_moved(before, function, frame)
+      or rests_on_caller(firmware, frames, FrameId { level, function }, frame, count)
+  }
+    and every function, frame in frames {
+      every mode: Mode {
+        if frame.modes.has(mode) {
+          has_mode(before, function, mode) or is_called(firmware, frames, function, mode)
+        }
+      }
+    }
+}
+
+// The frame lies just above the one that it rests on, which can be running when it begins. If it
+// rests on none, it's an entry at the start of the memory.
+pub spec fn is_held_up(firmware: Firmware, levels: [Frames], id: FrameId, frame: Frame) -> Bool {
+  below = frame.rests_on
+    else return is_first_fit(firmware, id.function, firmware.memory.start, frame.address)
+      and any mode: Mode { is_entry(firmware, mode, id) }
+
+  below.level < levels.size
+    and levels[below.level].get(below.function) is some(lower)
+    and is_first_fit(
+      firmware,
+      id.function,
+      lower.address + size_of(firmware, below.function),
+      frame.address,
+    )
+    and any mode: Mode {
+      lower.modes.has(mode) and can_follow(firmware, mode, below, id)
+    }
+}
+
+// In each of its modes, a frame is an entry, or is called by another that has that mode.
+pub spec fn modes_are_needed(firmware: Firmware, level: Size, frames: Frames) -> Bool {
+  every function, frame in frames {
+    every mode: Mode {
+      if frame.modes.has(mode) {
+        is_entry(firmware, mode, FrameId { level, function })
+          or is_called(firmware, frames, function, mode)
+      }
+    }
+  }
+}
+
+pub spec fn are_held_up(firmware: Firmware, levels: [Frames], level: Size, frames: Frames) -> Bool {
+  every function, frame in frames {
+    is_held_up(firmware, levels, FrameId { level, function }, frame)
+  }
+}
+
+pub spec fn is_tight(firmware: Firmware, levels: [Frames]) -> Bool {
+  every level in 0..levels.size {
+    are_held_up(firmware, levels, level, levels[level])
+      and modes_are_needed(firmware, level, levels[level])
+  }
+}
+
+// A caller keeps its frame while its own calls are placed, and so do the functions before it.
+pub proof fn explanations_add_up(
+  firmware: Firmware,
+  caller: FrameId,
+  first: Frames,
+  second: Frames,
+  third: Frames,
+) {
+  require calls_explain(firmware, caller.level, first, second, caller.function + 1)
+  require calls_explain(firmware, caller.level, second, third, caller.function + 1)
+  require only_grows(second, third), agree_up_to(second, third, caller.function)
+
+  claim calls_explain(firmware, caller.level, first, third, caller.function + 1)
+}
