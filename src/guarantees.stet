@@ -30,14 +30,14 @@ pub spec fn can_be_active(firmware: Firmware, mode: Mode, stack: [FrameId]) -> B
   }
 }
 
-spec fn address_of(layout: Layout, id: FrameId) -> Int? {
+pub spec fn address_of(layout: Layout, id: FrameId) -> Int? {
   if id.level >= layout.levels.size { return none }
   frame = layout.levels[id.level].get(id.function) else return none
   frame.address
 }
 
 // Both frames exist, and the first ends before the second begins.
-spec fn lies_below(firmware: Firmware, layout: Layout, lower: FrameId, upper: FrameId) -> Bool {
+pub spec fn lies_below(firmware: Firmware, layout: Layout, lower: FrameId, upper: FrameId) -> Bool {
   address_of(layout, lower) is some(low)
     and address_of(layout, upper) is some(high)
     and low + size_of(firmware, lower.function) <= high
@@ -60,14 +60,20 @@ pub proof fn active_frames_never_share(firmware: Firmware, mode: Mode, stack: [F
   stack_rises(firmware, lay_out(firmware), mode, stack, stack.size)
 }
 
-spec fn is_active_in(layout: Layout, id: FrameId, mode: Mode) -> Bool {
+pub spec fn is_active_in(layout: Layout, id: FrameId, mode: Mode) -> Bool {
   id.level < layout.levels.size
     and layout.levels[id.level].get(id.function) is some(frame)
     and frame.modes.has(mode)
 }
 
 // By induction on the number of frames at the bottom of the stack.
-proof fn stack_rises(firmware: Firmware, layout: Layout, mode: Mode, stack: [FrameId], count: Int) {
+pub proof fn stack_rises(
+  firmware: Firmware,
+  layout: Layout,
+  mode: Mode,
+  stack: [FrameId],
+  count: Int,
+) {
   require layout.levels.size == firmware.levels.size, is_stacked(firmware, layout.levels)
   require can_be_active(firmware, mode, stack), 0 <= count <= stack.size
 

@@ -1,0 +1,207 @@
+// The layout wastes nothing: it has frames only for what can run, and none could lie any lower.
+import ./firmware { Firmware, FunctionId, Mode }
+import ./guarantees {
+  address_of, can_be_active, can_follow, is_active_in, is_entry, keeps_apart, lies_below,
+}
+import ./layout { FrameId, Layout, lay_out }
+import ./stacking { are_aligned, size_of }
+import ./support { is_called_by, is_first_fit, is_held_up, is_tight }
+
+spec data Stack { frames: List<FrameId> }
+
+spec fn leads_to(firmware: Firmware, mode: Mode, stack: Stack, id: FrameId) -> Bool {
+  can_be_active(firmware, mode, stack.frames) and stack.frames.last() == id
+}
+
+// Some stack of calls and interrupts that the mode allows has this frame on top.
+spec fn can_run(firmware: Firmware, mode: Mode, id: FrameId) -> Bool {
+  any stack: Stack { leads_to(firmware, mode, stack, id) }
+}
+
+// A frame has just the modes in which it can run, and there's no frame that can't run at all.
+pub proof fn frames_are_for_what_can_run(firmware: Firmware, mode: Mode, id: FrameId) {
+  claim if lay_out(firmware) returns layout {
+    is_active_in(layout, id, mode) == can_run(firmware, mode, id)
+      and (address_of(layout, id) is none
+        or any some_mode: Mode { can_run(firmware, some_mode, id) })
+  }
+
+  if lay_out(firmware) returns layout {
+    if is_active_in(layout, id, mode) { stack_is_real(firmware, layout, mode, id) }
+    prove every stack: Stack {
+      if leads_to(firmware, mode, stack, id) { is_active_in(layout, id, mode) }
+    } by {
+      guarantees.stack_rises(firmware, layout, mode, stack.frames, stack.frames.size)
+    }
+
+    if address_of(layout, id) is not none { frame_can_run(firmware, layout, id) }
+  }
+}
+
+// The frames are aligned and in the memory, and each lies above all that can be active beneath it.
+spec fn is_safe(firmware: Firmware, layout: Layout) -> Bool {
+  every frames in layout.levels { are_aligned(firmware, frames) } and every mode: Mode {
+    every stack: Stack {
+      if can_be_active(firmware, mode, stack.frames) { keeps_apart(firmware, layout, stack.frames) }
+    }
+  }
+}
+
+spec fn is_no_higher(layout: Layout, other: Layout, id: FrameId) -> Bool {
+  address = address_of(layout, id) else return true
+  address_of(other, id) is some(other_address) and address <= other_address
+}
+
+// No layout that keeps callees above their callers, and interrupts above what they interrupt, has
+// any frame at a lower address.
+pub proof fn no_frame_could_be_lower(firmware: Firmware, other: Layout, id: FrameId) {
+  require is_safe(firmware, other)
+
+  claim if lay_out(firmware) returns layout { is_no_higher(layout, other, id) }
+
+  if lay_out(firmware) returns layout { frame_is_forced(firmware, layout, other, id) }
+}
+
+// So it's the lowest of those layouts, since it's one of them.
+pub proof fn layout_is_safe(firmware: Firmware) {
+  claim if lay_out(firmware) returns layout { is_safe(firmware, layout) }
+
+  if lay_out(firmware) returns layout {
+    prove every mode: Mode {
+      every stack: Stack {
+        if can_be_active(firmware, mode, stack.frames) {
+          keeps_apart(firmware, layout, stack.frames)
+        }
+      }
+    } by {
+      guarantees.stack_rises(firmware, layout, mode, stack.frames, stack.frames.size)
+    }
+  }
+}
+
+// The stack that's found by going back from caller to caller, as far as an entry.
+spec fn stack_to(firmware: Firmware, layout: Layout, mode: Mode, id: FrameId) -> [FrameId] {
+  decreases id.function
+
+  caller = caller_of(firmware, layout, mode, id) else return [id]
+  stack_to(firmware, layout, mode, FrameId { ..id, function: caller }) + [id]
+}
+
+spec fn caller_of(firmware: Firmware, layout: Layout, mode: Mode, id: FrameId) -> FunctionId? {
+  frames = layout.levels.get(id.level) else return none
+  for caller in 0..id.function {
+    if is_called_by(firmware, frames, caller, id.function, mode) { return caller }
+  }
+
+  none
+}
+
+proof fn stack_is_real(firmware: Firmware, layout: Layout, mode: Mode, id: FrameId) {
+  require is_tight(firmware, layout.levels), is_active_in(layout, id, mode)
+  decreases id.function
+
+  claim leads_to(firmware, mode, Stack { frames: stack_to(firmware, layout, mode, id) }, id)
+  claim can_run(firmware, mode, id)
+
+  if caller_of(firmware, layout, mode, id) is some(function) {
+    caller = FrameId { ..id, function }
+    stack_is_real(firmware, layout, mode, caller)
+    stack_grows(
+      firmware,
+      mode,
+      Stack { frames: stack_to(firmware, layout, mode, caller) },
+      caller,
+      id,
+    )
+  }
+}
+
+proof fn stack_grows(firmware: Firmware, mode: Mode, stack: Stack, lower: FrameId, upper: FrameId) {
+  require leads_to(firmware, mode, stack, lower), can_follow(firmware, mode, lower, upper)
+
+  claim leads_to(firmware, mode, Stack { frames: stack.frames + [upper] }, upper)
+}
+
+proof fn frame_can_run(firmware: Firmware, layout: Layout, id: FrameId) {
+  require is_tight(firmware, layout.levels), address_of(layout, id) is not none
+
+  claim any mode: Mode { can_run(firmware, mode, id) }
+
+  frame = layout.levels[id.level][id.function]
+  prove is_held_up(firmware, layout.levels, id, frame)
+  if frame.rests_on is some(below) {
+    prove every mode: Mode {
+      if is_active_in(layout, below, mode) and can_follow(firmware, mode, below, id) {
+        can_run(firmware, mode, id)
+      }
+    } by {
+      stack_is_real(firmware, layout, mode, below)
+      stack_grows(
+        firmware,
+        mode,
+        Stack { frames: stack_to(firmware, layout, mode, below) },
+        below,
+        id,
+      )
+    }
+  } else {
+    prove every mode: Mode {
+      if is_entry(firmware, mode, id) { can_run(firmware, mode, id) }
+    } by {
+      prove leads_to(firmware, mode, Stack { frames: [id] }, id)
+    }
+  }
+}
+
+// By induction down the frames that it rests on.
+proof fn frame_is_forced(firmware: Firmware, layout: Layout, other: Layout, id: FrameId) {
+  require is_tight(firmware, layout.levels), is_safe(firmware, other)
+  decreases (id.level, id.function)
+
+  claim is_no_higher(layout, other, id)
+
+  if address_of(layout, id) is none { return }
+  frame = layout.levels[id.level][id.function]
+  prove is_held_up(firmware, layout.levels, id, frame)
+  if frame.rests_on is some(below) {
+    frame_is_forced(firmware, layout, other, below)
+    prove every mode: Mode {
+      if is_active_in(layout, below, mode) and can_follow(firmware, mode, below, id) {
+        lies_below(firmware, other, below, id)
+      }
+    } by {
+      stack_is_real(firmware, layout, mode, below)
+      frames = stack_to(firmware, layout, mode, below)
+      stack_grows(firmware, mode, Stack { frames }, below, id)
+      prove keeps_apart(firmware, other, frames + [id])
+      prove (frames + [id])[frames.size - 1] == below and (frames + [id])[frames.size] == id
+    }
+
+    prove lies_below(firmware, other, below, id)
+    floor = layout.levels[below.level][below.function].address + size_of(firmware, below.function)
+    first_fit_is_lowest(firmware, other, id, floor, frame.address)
+  } else {
+    prove every mode: Mode {
+      if is_entry(firmware, mode, id) { address_of(other, id) is not none }
+    } by {
+      prove leads_to(firmware, mode, Stack { frames: [id] }, id)
+      prove keeps_apart(firmware, other, [id])
+    }
+
+    first_fit_is_lowest(firmware, other, id, firmware.memory.start, frame.address)
+  }
+}
+
+proof fn first_fit_is_lowest(
+  firmware: Firmware,
+  other: Layout,
+  id: FrameId,
+  floor: Int,
+  address: Int,
+) {
+  require every frames in other.levels { are_aligned(firmware, frames) }
+  require is_first_fit(firmware, id.function, floor, address)
+  require address_of(other, id) is some(other_address) and floor <= other_address
+
+  claim address_of(other, id) is some(other_address) and address <= other_address
+}
