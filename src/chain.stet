@@ -1,7 +1,10 @@
 // Explains a layout's total, by the chain of calls and interrupts that leads to its highest frame.
 import bitset { BitSet }
-import ./firmware { Call, Firmware, FunctionId }
-import ./layout { FrameId, Layout }
+import ./firmware { Call, Firmware, FunctionId, Mode }
+import ./guarantees { allows, can_be_active, can_follow }
+import ./layout { FrameId, Layout, lay_out }
+import ./stacking { size_of }
+import ./support { is_held_up, is_tight }
 
 pub data Step {
   id: FrameId,
@@ -10,10 +13,92 @@ pub data Step {
   modes: BitSet,   // The modes that allow this call or entry.
 }
 
+// The step can be taken on top of the frame below, in just the modes that it names, and it's padded
+// by less than its alignment. With nothing below, it's an entry.
+spec fn is_real(firmware: Firmware, below: FrameId?, step: Step) -> Bool {
+  function = firmware.functions.get(step.id.function) else return false
+  0 <= step.padding < function.alignment
+    and (function.size > 0 or step.padding == 0)
+    and step.is_entry == not (below is some(caller) and caller.level == step.id.level)
+    and any mode: Mode { step.modes.has(mode) }
+    and every mode: Mode {
+      step.modes.has(mode) == can_take(firmware, mode, below, step.id)
+    }
+}
+
+spec fn can_take(firmware: Firmware, mode: Mode, below: FrameId?, id: FrameId) -> Bool {
+  lower = below else return guarantees.is_entry(firmware, mode, id)
+  can_follow(firmware, mode, lower, id)
+}
+
+spec fn are_real(firmware: Firmware, steps: [Step]) -> Bool {
+  (steps.is_empty() or is_real(firmware, none, steps[0]))
+    and every at in 1..steps.size { is_real(firmware, steps[at - 1].id, steps[at]) }
+}
+
+spec fn bytes_in(firmware: Firmware, steps: [Step]) -> Int {
+  steps.sum(step => step.padding + size_of(firmware, step.id.function))
+}
+
+// The chain is made of real calls and interrupts, and accounts for every byte of the total.
+pub proof fn chain_explains_total(firmware: Firmware) {
+  claim if lay_out(firmware) returns layout {
+    if behind_total(firmware, layout) returns steps {
+      if layout.total(firmware) returns total {
+        are_real(firmware, steps) and bytes_in(firmware, steps) == total
+      }
+    }
+  }
+}
+
+// It's said to mix modes exactly when no one mode can run all of it.
+pub proof fn mixing_is_real(firmware: Firmware, steps: [Step]) {
+  require are_real(firmware, steps), not steps.is_empty()
+
+  claim if mixes_modes(steps) returns is_mixed {
+    is_mixed == not any mode: Mode { can_be_active(firmware, mode, steps.map(step => step.id)) }
+  }
+
+  prove every mode: Mode {
+    can_be_active(firmware, mode, steps.map(step => step.id)) == all_allow(steps, mode)
+  } by {
+    modes_are_exact(firmware, steps, mode)
+  }
+}
+
+spec fn all_allow(steps: [Step], mode: Mode) -> Bool {
+  every step in steps { step.modes.has(mode) }
+}
+
+proof fn modes_are_exact(firmware: Firmware, steps: [Step], mode: Mode) {
+  require are_real(firmware, steps)
+
+  claim can_be_active(firmware, mode, steps.map(step => step.id)) == all_allow(steps, mode)
+}
+
+// The bytes from the start of the memory to the end of a frame, or 0 if there's none.
+spec fn height_of(firmware: Firmware, layout: Layout, top: FrameId?) -> Int {
+  id = top else return 0
+  (guarantees.address_of(layout, id) else 0)
+    + size_of(firmware, id.function)
+    - firmware.memory.start
+}
+
 // Returns the steps from the lowest frame up. Their sizes and padding add up to the total.
 pub fn behind_total(firmware: Firmware, layout: Layout) -> List<Step> {
+  claim if is_tight(firmware, layout.levels) {
+    are_real(firmware, result) and bytes_in(firmware, result) == layout.total(firmware)
+  }
+
   var steps = List<Step>(), next = layout.top(firmware)
+  spec total = height_of(firmware, layout, next)
   while next is some(id) {
+    invariant bytes_in(firmware, steps) + height_of(firmware, layout, next) == total
+    invariant if is_tight(firmware, layout.levels) {
+      (steps.is_empty() or is_real(firmware, next, steps[steps.size - 1]))
+        and every at in 1..steps.size { is_real(firmware, steps[at].id, steps[at - 1]) }
+    }
+
     frame = layout.levels[id.level][id.function]
     floor = if frame.rests_on is some(below) {
       layout.end(firmware, below)
@@ -37,11 +122,15 @@ pub fn behind_total(firmware: Firmware, layout: Layout) -> List<Step> {
 // A frame keeps its address in every mode, so one mode can push up a frame that another builds on.
 // Such a chain sets the total though it never runs as a whole.
 pub fn mixes_modes(steps: [Step]) -> Bool {
+  claim result == (not steps.is_empty() and not any mode: Mode { all_allow(steps, mode) })
+
   first = steps.first() else return false
   not first.modes.list().any(mode => steps.all(step => step.modes.has(mode)))
 }
 
 fn modes_that_call(calls: [Call], callee: FunctionId) -> BitSet {
+  claim every mode: Mode { result.has(mode) == allows(calls, callee, mode) }
+
   var modes = BitSet.new()
   for call in calls {
     if call.callee == callee { modes.add_all(call.modes) }
