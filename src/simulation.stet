@@ -21,6 +21,15 @@ WrongTotal is Shown {
 // Returns the number of calls that it made. It fails if one of them finds its frame damaged, or if
 // the highest byte that they write isn't the last of the total.
 pub fn run(firmware: Firmware, layout: Layout, total: Size) -> Int {
+  // It passes only if it has returned from every call that it made, and none of them found damage.
+  claim if succeeds {
+    after Machine.enter(_, _) returned _ { Machine.leave_all returned _ }
+  }
+
+  claim if succeeds { Machine.enter never failed }
+  claim if succeeds { Machine.leave never failed }
+  claim Machine.new.calls.size == 1
+
   var machine = Machine(firmware, layout, total)
   for mode in 0..firmware.modes.size { sweep_mode(firmware, layout, edit machine, mode) }
 
