@@ -1,3 +1,6 @@
+import random
+import ./sketch { Sketch }
+
 // Returns the message that a description is refused with.
 fn refusal(text: Str) -> Text {
   _ = read(text) catch e { return "{e}" }
@@ -32,6 +35,55 @@ test "every kind of line is read, in any order" {
     == ["0: main [0, 1, 2]", "16: tick [0, 2]"]
 }
 
+// Writes firmware as a sketch does, with a line for each call and entry.
+fn lines_of(firmware: Firmware) -> List<Text> {
+  var lines: List<Text> = [
+    "memory {firmware.memory.start} {firmware.memory.end - 1}",
+    "modes {firmware.modes.join(" ")}",
+  ]
+
+  for function in firmware.functions {
+    lines.push("function {function.name} {function.size} align {function.alignment}")
+    for call in function.calls {
+      callee = firmware.functions[call.callee].name
+      lines.push("call {function.name} -> {callee}{suffix_of(firmware, call)}")
+    }
+  }
+
+  for level in firmware.levels {
+    for entry in level.entries {
+      name = firmware.functions[entry.callee].name
+      line = if level.priority == 0 {
+        "start {name}"
+      } else {
+        "interrupt {name} priority {level.priority}"
+      }
+
+      lines.push(line + suffix_of(firmware, entry))
+    }
+  }
+
+  lines
+}
+
+fn suffix_of(firmware: Firmware, call: Call) -> Text {
+  names = call.modes.list().map(mode => firmware.modes[mode])
+  if names == firmware.modes { "" } else { " in {names.join(" ")}" }
+}
+
+// The proofs begin where reading ends, so only tests would notice a line that was misread.
+test "a generated description is read as it's written, whatever the order of its lines" (
+  sketch: Sketch,
+  seed: u64,
+) {
+  text = sketch.text()
+  var lines: List<Text> = text.lines().map(line => "{line}")
+  var rng = random.new(seed)
+  rng.shuffle(edit lines)
+  expect lines_of(read(lines.join("\n"))).sorted()
+    == lines.map(line => line.replace("in c b", "in b c")).sorted()
+}
+
 test "a description without modes has one" {
   firmware = read("function main 1\nstart main")
   expect firmware.modes.size == 1 and firmware.levels[0].entries[0].modes.list() == [0]
@@ -41,6 +93,7 @@ test "a byte-order mark, CR LF, tabs and a comment in Latin-1 are accepted" {
   input = concat(["\u{feff}function\tmain 1\r\nstart main\r\n# Z", [0xfc], "ndung"])
   expect read(input).functions[0].name == "main"
   expect read([0xfc]) fails BadLine { line_number: 1, problem: :not_utf8 }
+  expect "{BadLine { line_number: 1, problem: :not_utf8 }}" == "line 1: this isn't UTF-8"
 }
 
 test "a function may have a keyword's name" {
@@ -56,6 +109,8 @@ test "a mistake is refused with its line" {
       "memory 0 0x100000000",
       "the memory needs a first and a last address, in order and below 2^32",
     ),
+    ("memory x 1", "the memory needs a first and a last address, in order and below 2^32"),
+    ("memory 0 x", "the memory needs a first and a last address, in order and below 2^32"),
     ("modes", "expected `modes MODE...`"),
     ("modes m", "mode `m` is declared twice"),
     ("function f 1", "function `f` is declared twice"),
@@ -90,6 +145,7 @@ test "there's only one memory" {
 
 test "a description in which nothing runs is refused" {
   expect read(each("", "function f 1")) fails NothingRuns {}
+  expect refusal("") == "nothing can run: add a `start` or an `interrupt` line"
 }
 
 test "a cycle is refused even if it can never run" {
