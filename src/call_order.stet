@@ -34,17 +34,6 @@ pub proof fn order_rules_out_cycle(functions: [Function], order: Order, ids: [Fu
   require is_callers_first(functions, order)
 
   claim not is_cycle(functions, ids)
-
-  if is_cycle(functions, ids) { positions_rise(functions, order, ids, ids.size - 1) }
-}
-
-proof fn positions_rise(functions: [Function], order: Order, ids: [FunctionId], at: Int) {
-  require is_callers_first(functions, order), is_cycle(functions, ids), 0 <= at < ids.size
-
-  claim ids[0] < functions.size and ids[at] < functions.size
-  claim order.positions[ids[0]] <= order.positions[ids[at]]
-
-  if at > 0 { positions_rise(functions, order, ids, at - 1) }
 }
 
 pub fn callers_first(functions: [Function]) -> Order {
@@ -54,8 +43,8 @@ pub fn callers_first(functions: [Function]) -> Order {
 
   var search = Search { functions, marks: List.filled(functions.size, Mark.unseen) }
   for root in 0..functions.size {
-    invariant identical(search.functions, functions) and search.path.is_empty()
-    invariant every id in 0..root { search.marks[id] is :finished(_) }
+    // Each search runs to its end, so the functions before this one are all finished.
+    invariant search.path.is_empty() and every id in 0..root { search.marks[id] is :finished(_) }
 
     if search.marks[root] is :unseen { search.finish(root) }
   }

@@ -61,19 +61,11 @@ pub proof fn mixing_is_real(firmware: Firmware, steps: [Step]) {
 
   prove every mode: Mode {
     can_be_active(firmware, mode, steps.map(step => step.id)) == all_allow(steps, mode)
-  } by {
-    modes_are_exact(firmware, steps, mode)
   }
 }
 
 spec fn all_allow(steps: [Step], mode: Mode) -> Bool {
   every step in steps { step.modes.has(mode) }
-}
-
-proof fn modes_are_exact(firmware: Firmware, steps: [Step], mode: Mode) {
-  require are_real(firmware, steps)
-
-  claim can_be_active(firmware, mode, steps.map(step => step.id)) == all_allow(steps, mode)
 }
 
 // The bytes from the start of the memory to the end of a frame, or 0 if there's none.

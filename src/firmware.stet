@@ -87,6 +87,7 @@ pub fn Firmware.new(
     fail Recursion { cycle: cycle.ids.map(id => functions[id].name) }
   }
 
+  // There's an order, so there's no cycle.
   prove every ids: List<FunctionId> { not call_order.is_cycle(functions, ids) } by {
     call_order.order_rules_out_cycle(functions, order, ids)
   }

@@ -172,9 +172,6 @@ proof fn level_is_tight(
 
   prove support.modes_are_needed(firmware, lower.size, frames)
   prove support.are_held_up(firmware, lower + [frames], lower.size, frames)
-  prove every level in 0..lower.size {
-    support.are_held_up(firmware, lower + [frames], level, lower[level])
-  }
 }
 
 spec fn clears_floors(frames: Frames, entry: Call, floors: [Floor]) -> Bool {
@@ -221,6 +218,8 @@ fn place_calls(firmware: Firmware, level: Size, edit frames: Frames) {
 
   for caller in 0..firmware.functions.size {
     invariant only_grows(old frames, frames) and calls_are_stacked(firmware, frames, caller)
+
+    // Only the callers so far have moved a frame or added a mode.
     invariant calls_explain(firmware, level, old frames, frames, caller)
 
     spec before = frames

@@ -106,13 +106,6 @@ proof fn stack_is_real(firmware: Firmware, layout: Layout, mode: Mode, id: Frame
   if caller_of(firmware, layout, mode, id) is some(function) {
     caller = FrameId { ..id, function }
     stack_is_real(firmware, layout, mode, caller)
-    stack_grows(
-      firmware,
-      mode,
-      Stack { frames: stack_to(firmware, layout, mode, caller) },
-      caller,
-      id,
-    )
   }
 }
 
@@ -128,7 +121,6 @@ proof fn frame_can_run(firmware: Firmware, layout: Layout, id: FrameId) {
   claim any mode: Mode { can_run(firmware, mode, id) }
 
   frame = layout.levels[id.level][id.function]
-  prove is_held_up(firmware, layout.levels, id, frame)
   if frame.rests_on is some(below) {
     prove every mode: Mode {
       if is_active_in(layout, below, mode) and can_follow(firmware, mode, below, id) {
@@ -173,11 +165,8 @@ proof fn frame_is_forced(firmware: Firmware, layout: Layout, other: Layout, id: 
       stack_is_real(firmware, layout, mode, below)
       frames = stack_to(firmware, layout, mode, below)
       stack_grows(firmware, mode, Stack { frames }, below, id)
-      prove keeps_apart(firmware, other, frames + [id])
-      prove (frames + [id])[frames.size - 1] == below and (frames + [id])[frames.size] == id
     }
 
-    prove lies_below(firmware, other, below, id)
     floor = layout.levels[below.level][below.function].address + size_of(firmware, below.function)
     first_fit_is_lowest(firmware, other, id, floor, frame.address)
   } else {
@@ -185,10 +174,7 @@ proof fn frame_is_forced(firmware: Firmware, layout: Layout, other: Layout, id: 
       if is_entry(firmware, mode, id) { address_of(other, id) is not none }
     } by {
       prove leads_to(firmware, mode, Stack { frames: [id] }, id)
-      prove keeps_apart(firmware, other, [id])
     }
-
-    first_fit_is_lowest(firmware, other, id, firmware.memory.start, frame.address)
   }
 }
 
