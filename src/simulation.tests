@@ -188,6 +188,30 @@ test "an interrupt's frame that overlaps the highest byte beneath it is always c
   }
 
   expect run(firmware, layout, total) fails Fault { problem: :overwritten(_), .. }
+
+  // It takes no luck, since the mode's sweep finds it without the random stacks.
+  var machine = Machine(firmware, layout, total)
+  expect sweep_mode(firmware, layout, edit machine, choice % 3) fails Fault {
+    problem: :overwritten(_),
+    ..,
+  }
+}
+
+test "a sweep makes each call and entry that its mode allows, once" (sketch: Sketch) {
+  firmware = description.read(sketch.text())
+  layout = lay_out(firmware)
+  for mode in 0..firmware.modes.size {
+    for level, frames in layout.levels {
+      var calls = copy firmware.levels[level].entries
+      for function, frame in frames {
+        if frame.modes.has(mode) { calls.extend(firmware.functions[function].calls) }
+      }
+
+      var machine = Machine(firmware, layout, layout.total(firmware))
+      _ = sweep_level(firmware, edit machine, level, mode)
+      expect machine.call_count == calls.count(call => call.modes.has(mode))
+    }
+  }
 }
 
 expect "{WrongTotal { reported: 9, used: 8 }}" == "the total is 9 bytes, but the calls used 8"
