@@ -32,6 +32,7 @@
 - If the frames don't fit, the chain is printed, but no map.
 - A description without a `start` or an `interrupt` is refused. So is a name that's declared twice or
   never. Only the first mistake that's found is reported.
+- If a description has several cycles, just one is named, which may not be the shortest.
 - A name has ASCII letters, digits and `_ . : $`, and can't be `in`.
 - Addresses have at most 32 bits.
 - The same description always gives the same report.

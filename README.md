@@ -66,22 +66,44 @@ priority that it's running at.
 | 4 | The layout failed its check, which would be a bug in `overlay`. |
 
 ## What's proved
-These hold for every layout that's computed from a description, once that has been read.
-- Whatever can run has a frame, and two frames that can be active together never share a byte. That
-  includes a function's frames at two priorities. src/guarantees.stet says what can be active together.
-- No frame has a byte past the total, and unless the total is 0, some frame ends just there.
-- No frame begins before the memory does, and each that has any bytes is aligned as it asks. A layout
-  counts as fitting exactly when no frame has a byte past the memory's end.
+The proofs begin with the functions, calls and entries that were read from the description, and end
+with the layout and the chain, before they're turned into text.
+- **Nothing that was declared is lost.** Sorting and renumbering keep every function, size, alignment,
+  call, entry, priority and mode, and add none (src/firmware.stet).
+- **Recursion.** Every cycle of calls is refused. Nothing else is refused as recursion, and the cycle
+  that's named is really there (src/firmware.stet).
+- **No sharing.** Whatever the declared calls and entries let run has a frame, and two frames that can
+  be active together never share a byte. That includes a function's frames at two priorities.
+  src/as_declared.stet says what can be active together.
+- **No waste.** Only what can run has a frame, with just the modes in which it can. No frame could be
+  lower in any aligned layout that gives it one address in all modes, and keeps callees above their
+  callers and interrupts above what they interrupt (src/lowest.stet). A layout that put frames in
+  another order might be smaller.
+- **The total.** No frame has a byte past it, and unless it's 0, some frame ends just there.
+- **The chain.** It begins with an entry, and each later step is a call or an interrupt that's allowed
+  on top of the one before, in just the modes that it names. Its sizes and padding add up to the total,
+  and each padding is less than its frame's alignment. It counts as mixing modes exactly when no one
+  mode can run all of it (src/chain.stet).
+- **The memory.** No frame begins before the memory does, and each that has any bytes is aligned as it
+  asks. A map is made only of the layout that these proofs are about, and only if no frame has a byte
+  past the memory's end.
+- **The check.** Once the simulated calls have all returned, damage has been reported if any two frames
+  that were active together shared a byte, and not otherwise (src/machine.stet). The check passes only
+  if they've all returned without any. Apart from `--help`, the command exits with 0 only after the
+  check has passed, and it exits with 4 exactly when the check fails (src/main.stet).
 
 ## What's only tested, or checked on each run
-- Reading the description, sorting its functions and printing the report are only tested. The printed
-  map is compared with a slow model that lists every possible stack of small generated firmware.
-- The same model tests that each frame is as low as longest paths allow, and that the chain's steps
-  are real and add up to the total.
-- That no recursion gets through is checked on every run. That the cycle it names is real, and that
-  nothing else is refused as recursion, are tested.
-- Each run simulates every call that can happen, in each mode and at each priority, and then up to
-  1,000 random stacks. That doesn't cover every path. It's tested to notice overlaps that are planted.
+- Reading the description is only tested, and a misread line would get past both the proofs and the
+  simulation. Generated descriptions are read in shuffled order and compared with what was written.
+- Printing the report is only tested. The map, the "Never called" line, the total and the chain are
+  compared with a slow model that lists every possible stack of small generated firmware. The Overlay
+  column and the messages have only examples.
+- Which calls the simulation makes is only tested. Each run makes every call that can happen, in each
+  mode and at each priority, and then up to 1,000 random stacks. That doesn't cover every path, so it
+  could miss an overlap on a rare one. On generated firmware, it's tested to catch an overlap with a
+  caller, or with the highest frame that's interrupted, and to pass one between frames that are never
+  active together. On three small firmwares, an overlap is planted between every pair of frames.
+- That the simulated calls write the last byte of the total is checked on each run.
 - It's tested, and not proved, that the command finishes and doesn't crash. 5,000 functions with 16
   priorities take about 0.05 s, and 100,000 with a million calls and 8 priorities about 4 s. The
   simulation needs as much memory as the total.
