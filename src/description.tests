@@ -96,6 +96,11 @@ test "a byte-order mark, CR LF, tabs and a comment in Latin-1 are accepted" {
   expect "{BadLine { line_number: 1, problem: :not_utf8 }}" == "line 1: this isn't UTF-8"
 }
 
+test "a call isn't lost in the comment before it, when that ends with just a CR" {
+  firmware = read("function a 4\nfunction b 4\nstart a  # the main loop\rcall a -> b\n")
+  expect lines_of(firmware).has("call a -> b")
+}
+
 test "a function may have a keyword's name" {
   expect refusal("function start 1\nfunction call 1\ncall start -> call\nstart start") == "accepted"
 }
