@@ -84,6 +84,38 @@ test "a generated description is read as it's written, whatever the order of its
     == lines.map(line => line.replace("in c b", "in b c")).sorted()
 }
 
+table LineEnd | text: Str {
+  lf          | "\n"
+  cr_lf       | "\r\n"
+  cr          | "\r"
+}
+
+// A comment may hold any bytes but those that end a line.
+data Trailer { comment: List<u8>?, end: LineEnd }
+
+test "comments and line endings change neither what's read nor a line's number" (
+  sketch: Sketch,
+  trailers: [Trailer; 4],
+) {
+  text = sketch.text()
+  lines = text.lines()
+  var input = List<u8>()
+  for at, line in lines {
+    trailer = trailers[at % trailers.size]
+    input.extend(line)
+    if trailer.comment is some(comment) {
+      input.push('#')
+      input.extend(comment.filter(byte => byte is not '\r' | '\n'))
+    }
+
+    input.extend(trailer.end.text)
+  }
+
+  expect lines_of(read(input)) == lines_of(read(text))
+  expect read(concat([input, "oops"])) fails BadLine { line_number, .. }
+    and line_number == lines.size + 1
+}
+
 test "a description without modes has one" {
   firmware = read("function main 1\nstart main")
   expect firmware.modes.size == 1 and firmware.levels[0].entries[0].modes.list() == [0]
