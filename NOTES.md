@@ -33,6 +33,7 @@
 - A description without a `start` or an `interrupt` is refused. So is a name that's declared twice or
   never. Only the first mistake that's found is reported.
 - If a description has several cycles, just one is named, which may not be the shortest.
+- A line ends with LF, CR LF or just CR.
 - A name has ASCII letters, digits and `_ . : $`, and can't be `in`.
 - Addresses have at most 32 bits.
 - The same description always gives the same report.

@@ -79,15 +79,20 @@ pub fn read(input: [u8]) -> Firmware {
 
 // Passes on the words of each line that has any, and adds the line's number to a failure.
 fn for_each_line(input: [u8], handle: fn([Str]) fails Problem) {
-  var line_number = 0
-  for line in (input.strip_prefix("\u{feff}") else input).split('\n') {
-    line_number += 1
+  for index, line in split_lines(input) {
+    line_number = index + 1
     (code, _comment) = line.cut('#')
     text = code.utf8() else fail BadLine { line_number, problem: :not_utf8 }
     words = text.words().list()
     if words.is_empty() { continue }
     handle(words) catch problem { fail BadLine { line_number, problem } }
   }
+}
+
+// A line ends with LF, CR LF or just CR, as it does in an editor.
+fn split_lines(input: [u8]) -> List<[u8]> {
+  text = input.strip_prefix("\u{feff}") else input
+  text.lines().flat_map(piece => piece.split('\r').list())
 }
 
 fn Draft.declare(edit self, words: [Str]) {
