@@ -121,6 +121,12 @@ test "a description without modes has one" {
   expect firmware.modes.size == 1 and firmware.levels[0].entries[0].modes.list() == [0]
 }
 
+test "a mode called `default` has to be declared, like any other" {
+  text = "function main 1\nstart main in default\n"
+  expect refusal(text) == "line 2: mode `default` isn't declared"
+  expect refusal(text + "modes default") == "accepted"
+}
+
 test "a byte-order mark, CR LF, tabs and a comment in Latin-1 are accepted" {
   input = concat(["\u{feff}function\tmain 1\r\nstart main\r\n# Z", [0xfc], "ndung"])
   expect read(input).functions[0].name == "main"
