@@ -127,6 +127,18 @@ test "a mode called `default` has to be declared, like any other" {
   expect refusal(text + "modes default") == "accepted"
 }
 
+// The names to try come from the firmware too, in case the reader has made one up.
+test "a line can use just the names that are declared, and each only as what it is" {
+  modes = each("", "x", "x y")
+  text = "function f 1\nstart f\n" + if modes == "" { "" } else { "modes {modes}\n" }
+  firmware = read(text)
+  for name in firmware.modes + firmware.functions.map(f => f.name) + ["x", "y"] {
+    expect (name, refusal(text + "start f in {name}") == "accepted")
+      == (name, modes.words().has(name))
+    expect (name, refusal(text + "start {name}") == "accepted") == (name, name == "f")
+  }
+}
+
 test "a byte-order mark, CR LF, tabs and a comment in Latin-1 are accepted" {
   input = concat(["\u{feff}function\tmain 1\r\nstart main\r\n# Z", [0xfc], "ndung"])
   expect read(input).functions[0].name == "main"
