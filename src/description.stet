@@ -54,7 +54,7 @@ NothingRuns is Shown {
 const keywords = "memory, modes, function, call, start or interrupt"
 const name_characters = ascii_set_where(c => c.is_letter() or c.is_digit() or "_.:$".has(c))
 
-// The name of the one mode of a description that declares none.
+// The one mode of a description that declares none. No line can name it.
 const default_mode = "default"
 
 type Draft {
@@ -69,12 +69,12 @@ pub fn read(input: [u8]) -> Firmware {
   // Names are declared in a pass of their own, so that a line can use one that comes later.
   var draft = Draft {}
   for_each_line(input, words => draft.declare(words))
-  if draft.mode_ids.is_empty() { draft.mode_ids[default_mode] = 0 }
   for_each_line(input, words => draft.connect(words))
 
   if draft.entries_by_priority.is_empty() { fail NothingRuns {} }
   levels = draft.entries_by_priority.map((priority, entries) => Level { priority, entries })
-  Firmware(draft.memory else Memory {}, draft.mode_ids.keys(), take draft.functions, levels)
+  modes: List<Text> = if draft.mode_ids.is_empty() { [default_mode] } else { draft.mode_ids.keys() }
+  Firmware(draft.memory else Memory {}, modes, take draft.functions, levels)
 }
 
 // Passes on the words of each line that has any, and adds the line's number to a failure.
@@ -156,7 +156,7 @@ fn Draft.function_id(self, name: Str) -> FunctionId {
 
 // Reads the words from `in` onward. A line that has no `in` applies in every mode.
 fn Draft.read_modes(self, words: [Str]) -> BitSet {
-  if words.is_empty() { return BitSet.new().complement(@mode_ids.size) }
+  if words.is_empty() { return BitSet.new().complement(max(@mode_ids.size, 1)) }
   if words.size == 1 { fail Problem.expected("in MODE...") }
 
   var modes = BitSet.new()
