@@ -38,6 +38,24 @@ test "an overlap on a path that a sweep skips is caught" {
   expect verdict(text, [("d", 4)]) == "b at priority 0 had its byte at 0x0004 overwritten"
 }
 
+// The empty function ends as high as b, but a sweep reaches it from a, while b isn't active.
+test "a sweep interrupts the highest frame that has bytes, and not an empty one above it" {
+  firmware = description.read(
+    functions + """
+      function empty 0
+      start a
+      call a -> empty b
+      call b -> empty
+      interrupt c priority 1
+      """
+  )
+
+  var layout = lay_out(firmware)
+  for _, edit frame in layout.levels[1] { frame.address = 7 }
+  var machine = Machine(firmware, layout, 12)
+  expect sweep_mode(firmware, layout, edit machine, 0) fails Fault { function: "b", .. }
+}
+
 test "a total that's a byte too large or too small is caught" {
   firmware = description.read(functions + "start a\ncall a -> b")
   layout = lay_out(firmware)
