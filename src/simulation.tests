@@ -187,12 +187,11 @@ test "an interrupt's frame that overlaps the highest byte beneath it is always c
   upper = uppers[choice / 3 % uppers.size]
 
   addresses = sketch.lowest_addresses()
-  highest = running.filter(frame => frame.priority < upper.priority).max_by(frame => {
-    (addresses[frame] + sketch.size(frame.function), sketch.size(frame.function) == 0)
+  lowers = running.filter(frame => {
+    frame.priority < upper.priority and sketch.size(frame.function) > 0
   })
 
-  lower = highest else return
-  if sketch.size(lower.function) == 0 { return }  // It has no byte to overlap.
+  lower = lowers.max_by(frame => addresses[frame] + sketch.size(frame.function)) else return
 
   firmware = description.read(sketch.text())
   var layout = lay_out(firmware)
