@@ -48,11 +48,13 @@ pub fn run(firmware: Firmware, layout: Layout, total: Size) -> Int {
 }
 
 // Makes every call that the mode allows. Each level runs while those below it are interrupted in
-// their highest frames, which are the likeliest to be overwritten.
+// their highest frames that have any bytes, which are the likeliest to be overwritten.
 fn sweep_mode(firmware: Firmware, layout: Layout, edit machine: Machine, mode: Mode) {
   for level in 0..firmware.levels.size {
     callers = sweep_level(firmware, edit machine, level, mode)
-    highest = callers.keys().max_by(function => layout.end(firmware, FrameId { level, function }))
+    highest = callers.keys()
+      .filter(function => firmware.functions[function].size > 0)
+      .max_by(function => layout.end(firmware, FrameId { level, function }))
     var path = List<FunctionId>(), next = highest
     while next is some(function) {
       path.push(function)
