@@ -24,6 +24,28 @@ test "firmware without any storage takes no bytes" with scenarios {
   })
 }
 
+test "calling a function without storage doesn't stop firmware from fitting" with scenarios {
+  with_tool(() => {
+    text = """
+      memory 0 127
+      modes driving diagnostics
+      function main 8
+      function control 100
+      function tester 100
+      function kick_watchdog 0
+      start main
+      call main -> kick_watchdog
+      call main -> control in driving
+      call control -> kick_watchdog
+      interrupt tester priority 1 in diagnostics
+      """
+
+    result = run_command("", input: text)
+    expect result.stderr == "" and result.exit_code == 0
+    expect result.stdout.contains("Total: 108 bytes, from 0x0000 to 0x006b\n")
+  })
+}
+
 test "a description that's refused gets a reason and no map" with scenarios {
   with_tool(() => {
     expect run_command("", input: concat([brakes, "call filter -> control"])) == CommandResult {
