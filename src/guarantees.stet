@@ -36,11 +36,14 @@ pub spec fn address_of(layout: Layout, id: FrameId) -> Int? {
   frame.address
 }
 
-// Both frames exist, and the first ends before the second begins.
+// Both frames exist, and the first ends before the second begins. An empty frame has no byte to
+// share, so it may lie anywhere.
 pub spec fn lies_below(firmware: Firmware, layout: Layout, lower: FrameId, upper: FrameId) -> Bool {
   address_of(layout, lower) is some(low)
     and address_of(layout, upper) is some(high)
-    and low + size_of(firmware, lower.function) <= high
+    and (size_of(firmware, lower.function) == 0
+      or size_of(firmware, upper.function) == 0
+      or low + size_of(firmware, lower.function) <= high)
 }
 
 pub spec fn keeps_apart(firmware: Firmware, layout: Layout, stack: [FrameId]) -> Bool {
@@ -66,6 +69,13 @@ pub spec fn is_active_in(layout: Layout, id: FrameId, mode: Mode) -> Bool {
     and frame.modes.has(mode)
 }
 
+// The same order, for empty frames too, since they link those below them to those above.
+spec fn is_beneath(firmware: Firmware, layout: Layout, lower: FrameId, upper: FrameId) -> Bool {
+  address_of(layout, lower) is some(low)
+    and address_of(layout, upper) is some(high)
+    and low + size_of(firmware, lower.function) <= high
+}
+
 // By induction on the number of frames at the bottom of the stack.
 pub proof fn stack_rises(
   firmware: Firmware,
@@ -79,13 +89,13 @@ pub proof fn stack_rises(
 
   claim every at in 0..count { is_active_in(layout, stack[at], mode) }
   claim every upper in 0..count {
-    every lower in 0..upper { lies_below(firmware, layout, stack[lower], stack[upper]) }
+    every lower in 0..upper { is_beneath(firmware, layout, stack[lower], stack[upper]) }
   }
 
   if count > 0 { stack_rises(firmware, layout, mode, stack, count - 1) }
   if count > 1 {
     prove can_follow(firmware, mode, stack[count - 2], stack[count - 1])
     prove is_active_in(layout, stack[count - 1], mode)
-    prove lies_below(firmware, layout, stack[count - 2], stack[count - 1])
+    prove is_beneath(firmware, layout, stack[count - 2], stack[count - 1])
   }
 }

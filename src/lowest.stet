@@ -53,9 +53,9 @@ spec fn is_no_higher(layout: Layout, other: Layout, id: FrameId) -> Bool {
 }
 
 // No layout that keeps callees above their callers, and interrupts above what they interrupt, has
-// any frame at a lower address.
+// any frame's bytes at a lower address, wherever it puts the empty frames.
 pub proof fn no_frame_could_be_lower(firmware: Firmware, other: Layout, id: FrameId) {
-  require is_safe(firmware, other)
+  require is_safe(firmware, other), size_of(firmware, id.function) > 0
 
   claim if lay_out(firmware) returns layout { is_no_higher(layout, other, id) }
 

@@ -156,6 +156,7 @@ pub fn Sketch.never_called(self) -> List<Int> {
 }
 
 // The lowest addresses at which every stack rises, found by pushing frames up until none moves.
+// An empty frame is listed above all that can be beneath it, but pushes nothing up.
 pub fn Sketch.lowest_addresses(self) -> Map<Activation, Int> {
   stacks = @stacks()
   var addresses = Map<Activation, Int>(), has_moved = true
@@ -171,7 +172,7 @@ pub fn Sketch.lowest_addresses(self) -> Map<Activation, Int> {
           has_moved = true
         }
 
-        address = addresses[activation] + size
+        if size > 0 { address = addresses[activation] + size }
       }
     }
   }
