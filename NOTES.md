@@ -22,12 +22,14 @@
 6. The simulated calls report an overlap between any two frames that they make active together.
 
 ## Other rules
-- A frame has one address in all modes, since its function may be running when the mode changes. So
-  the total can be more than any one mode needs, and the report says when its chain mixes modes.
+- A frame's bytes have one address in all modes, since its function may be running when the mode
+  changes. So the total can be more than any one mode needs, and the report says when its chain mixes
+  modes.
 - Frames are placed by longest paths alone. A gap lower down isn't filled, even if a frame would fit.
 - A function's frames at two priorities may share bytes if no mode allows both.
 - A function that nothing reaches gets no frame. The map names it, and that isn't an error.
-- A frame of 0 bytes is listed, but isn't aligned and doesn't count toward the total.
+- A frame of 0 bytes isn't aligned, and neither moves another frame nor counts toward the total. The
+  map lists it at the end of the highest frame that can be active beneath it.
 - Alignment applies to the address itself, and padding counts toward the total.
 - If the frames don't fit, the chain is printed, but no map.
 - A description without a `start` or an `interrupt` is refused. So is a name that's declared twice or

@@ -75,10 +75,10 @@ with the layout and the chain, before they're turned into text.
 - **No sharing.** Whatever the declared calls and entries let run has a frame, and two frames that can
   be active together never share a byte. That includes a function's frames at two priorities.
   src/as_declared.stet says what can be active together.
-- **No waste.** Only what can run has a frame, with just the modes in which it can. No frame could be
-  lower in any aligned layout that gives it one address in all modes, and keeps callees above their
-  callers and interrupts above what they interrupt (src/lowest.stet). A layout that put frames in
-  another order might be smaller.
+- **No waste.** Only what can run has a frame, with just the modes in which it can. No frame's bytes
+  could be lower in any aligned layout that gives them one address in all modes, and keeps callees
+  above their callers and interrupts above what they interrupt, wherever it puts the frames of 0
+  bytes (src/lowest.stet). A layout that put frames in another order might be smaller.
 - **The total.** No frame has a byte past it, and unless it's 0, some frame ends just there.
 - **The chain.** It begins with an entry, and each later step is a call or an interrupt that's allowed
   on top of the one before, in just the modes that it names. Its sizes and padding add up to the total,

@@ -68,12 +68,11 @@ spec fn all_allow(steps: [Step], mode: Mode) -> Bool {
   every step in steps { step.modes.has(mode) }
 }
 
-// The bytes from the start of the memory to the end of a frame, or 0 if there's none.
-spec fn height_of(firmware: Firmware, layout: Layout, top: FrameId?) -> Int {
+// The bytes from the start of the memory to where a frame ends in the mode, or 0 if there's none.
+spec fn height_of(firmware: Firmware, layout: Layout, top: FrameId?, mode: Mode) -> Int {
   id = top else return 0
-  (guarantees.address_of(layout, id) else 0)
-    + size_of(firmware, id.function)
-    - firmware.memory.start
+  place = guarantees.place_of(layout, id, mode) else return 0
+  place.address + size_of(firmware, id.function) - firmware.memory.start
 }
 
 // Returns the steps from the lowest frame up. Their sizes and padding add up to the total.
@@ -82,36 +81,41 @@ pub fn behind_total(firmware: Firmware, layout: Layout) -> List<Step> {
     are_real(firmware, result) and bytes_in(firmware, result) == layout.total(firmware)
   }
 
-  var steps = List<Step>(), next = layout.top(firmware)
-  spec total = height_of(firmware, layout, next)
+  top = layout.top(firmware) else return []
+  var steps = List<Step>(), next: FrameId? = top
+  var mode = layout.levels[top.level][top.function].highest.mode
+  spec total = layout.end(firmware, top) - firmware.memory.start
   while next is some(id) {
-    invariant bytes_in(firmware, steps) + height_of(firmware, layout, next) == total
     invariant if is_tight(firmware, layout.levels) {
-      (steps.is_empty() or is_real(firmware, next, steps[steps.size - 1]))
+      bytes_in(firmware, steps) + height_of(firmware, layout, next, mode) == total
+        and (if next is some(current) { guarantees.is_active_in(layout, current, mode) })
+        and (steps.is_empty() or is_real(firmware, next, steps[steps.size - 1]))
         and every at in 1..steps.size { is_real(firmware, steps[at].id, steps[at - 1]) }
     }
 
-    frame = layout.levels[id.level][id.function]
-    floor = if frame.rests_on is some(below) {
-      layout.end(firmware, below)
+    place = layout.levels[id.level][id.function].place(mode)
+    floor = if place.rests_on is some(below) {
+      layout.levels[below.level][below.function].place(place.mode).address
+        + firmware.functions[below.function].size
     } else {
       firmware.memory.start
     }
 
-    (is_entry, modes) = if frame.rests_on is some(caller) and caller.level == id.level {
+    (is_entry, modes) = if place.rests_on is some(caller) and caller.level == id.level {
       (false, modes_that_call(firmware.functions[caller.function].calls, id.function))
     } else {
       (true, modes_that_call(firmware.levels[id.level].entries, id.function))
     }
 
-    steps.push(Step { id, is_entry, padding: frame.address - floor, modes })
-    next = frame.rests_on
+    steps.push(Step { id, is_entry, padding: place.address - floor, modes })
+    next = place.rests_on
+    mode = place.mode
   }
 
   steps.reversed()
 }
 
-// A frame keeps its address in every mode, so one mode can push up a frame that another builds on.
+// A frame keeps its bytes in every mode, so one mode can push up a frame that another builds on.
 // Such a chain sets the total though it never runs as a whole.
 pub fn mixes_modes(steps: [Step]) -> Bool {
   claim result == (not steps.is_empty() and not any mode: Mode { all_allow(steps, mode) })

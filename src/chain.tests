@@ -30,6 +30,14 @@ test "a chain can pass from one mode to another, through a frame that they share
   expect names(firmware, steps) == "main deep helper leaf" and mixes_modes(steps)
 }
 
+test "a chain keeps to one mode as it passes through an empty frame" {
+  text = shared_helper.replace("helper 1", "helper 0")
+  firmware = description.read(text + "\nfunction big 120\ncall helper -> big in y")
+  steps = behind_total(firmware, lay_out(firmware))
+  expect names(firmware, steps) == "main helper big" and not mixes_modes(steps)
+  expect steps.all(step => step.padding == 0)
+}
+
 test "the chain's bytes add up to the total, and only alignment pads them" (sketch: Sketch) {
   firmware = description.read(sketch.text())
   placed = lay_out(firmware)

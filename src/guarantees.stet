@@ -1,6 +1,6 @@
 // What every layout guarantees, in terms of the firmware and the frames' addresses alone.
 import ./firmware { Call, Firmware, FunctionId, Mode }
-import ./layout { FrameId, Layout, lay_out }
+import ./layout { FrameId, Layout, Place, lay_out }
 import ./stacking { is_stacked, size_of }
 
 pub spec fn allows(calls: [Call], callee: FunctionId, mode: Mode) -> Bool {
@@ -33,7 +33,7 @@ pub spec fn can_be_active(firmware: Firmware, mode: Mode, stack: [FrameId]) -> B
 pub spec fn address_of(layout: Layout, id: FrameId) -> Int? {
   if id.level >= layout.levels.size { return none }
   frame = layout.levels[id.level].get(id.function) else return none
-  frame.address
+  frame.highest.address
 }
 
 // Both frames exist, and the first ends before the second begins. An empty frame has no byte to
@@ -69,11 +69,22 @@ pub spec fn is_active_in(layout: Layout, id: FrameId, mode: Mode) -> Bool {
     and frame.modes.has(mode)
 }
 
-// The same order, for empty frames too, since they link those below them to those above.
-spec fn is_beneath(firmware: Firmware, layout: Layout, lower: FrameId, upper: FrameId) -> Bool {
-  address_of(layout, lower) is some(low)
-    and address_of(layout, upper) is some(high)
-    and low + size_of(firmware, lower.function) <= high
+// In this mode, the first frame's place ends before the second's begins, even if they're empty.
+spec fn is_beneath(
+  firmware: Firmware,
+  layout: Layout,
+  mode: Mode,
+  lower: FrameId,
+  upper: FrameId,
+) -> Bool {
+  place_of(layout, lower, mode) is some(low)
+    and place_of(layout, upper, mode) is some(high)
+    and low.address + size_of(firmware, lower.function) <= high.address
+}
+
+pub spec fn place_of(layout: Layout, id: FrameId, mode: Mode) -> Place? {
+  if not is_active_in(layout, id, mode) { return none }
+  layout.levels[id.level][id.function].place(mode)
 }
 
 // By induction on the number of frames at the bottom of the stack.
@@ -89,13 +100,15 @@ pub proof fn stack_rises(
 
   claim every at in 0..count { is_active_in(layout, stack[at], mode) }
   claim every upper in 0..count {
-    every lower in 0..upper { is_beneath(firmware, layout, stack[lower], stack[upper]) }
+    every lower in 0..upper {
+      is_beneath(firmware, layout, mode, stack[lower], stack[upper])
+    }
   }
 
   if count > 0 { stack_rises(firmware, layout, mode, stack, count - 1) }
   if count > 1 {
     prove can_follow(firmware, mode, stack[count - 2], stack[count - 1])
     prove is_active_in(layout, stack[count - 1], mode)
-    prove is_beneath(firmware, layout, stack[count - 2], stack[count - 1])
+    prove is_beneath(firmware, layout, mode, stack[count - 2], stack[count - 1])
   }
 }

@@ -4,21 +4,31 @@ import bitset { BitSet }
 import ./firmware { Call, Firmware, Function, FunctionId, Mode }
 import ./guarantees { allows }
 import ./stacking {
-  agree_up_to, are_aligned, are_below, end_by, call_is_stacked, calls_are_stacked, is_above,
+  agree_up_to, are_below, are_well_formed, end_by, call_is_stacked, calls_are_stacked, is_above,
   is_stacked, only_grows, size_of,
 }
-import ./support {
-  calls_explain, explanations_add_up, has_mode, has_not_moved, is_first_fit, is_tight,
-}
+import ./support { calls_explain, explanations_add_up, had_place, has_mode, is_first_fit, is_tight }
 
 // `level` is a position in `Firmware.levels`.
 pub data FrameId { level: Size, function: FunctionId }
 
-pub data Frame {
+// Where a frame lies, and why.
+pub data Place {
   address: Int,
-  modes: BitSet,       // The modes in which the frame can be active.
   rests_on: FrameId?,  // The caller, or the interrupted frame, that forces it up to its address.
+  mode: Mode,          // A mode in which it does so.
 }
+
+// A frame's bytes have to stay where they are when the mode changes, so it takes the highest place
+// that any mode gives it. An empty frame has nothing to keep, so it has a place for each mode.
+// Otherwise it would lift what's above it in one mode over what's beneath it in another.
+pub data Frame {
+  modes: BitSet,  // The modes in which the frame can be active.
+  highest: Place,
+  by_mode: Map<Mode, Place> = Map(),  // Only an empty frame has any.
+}
+
+pub fn Frame.place(self, mode: Mode) -> Place { @by_mode.get(mode) else @highest }
 
 // The lowest address that a frame may have, and the frame that ends there, if any does.
 data Floor { address: Int, top: FrameId? }
@@ -32,7 +42,7 @@ pub fn Layout.frame(self, id: FrameId) -> read Frame? { @levels[id.level].get(id
 
 // The address just after a frame's last byte.
 pub fn Layout.end(self, firmware: Firmware, id: FrameId) -> Int {
-  @levels[id.level][id.function].address + firmware.functions[id.function].size
+  @levels[id.level][id.function].highest.address + firmware.functions[id.function].size
 }
 
 spec fn ends_at(firmware: Firmware, layout: Layout, top: FrameId?, end: Int) -> Bool {
@@ -40,7 +50,7 @@ spec fn ends_at(firmware: Firmware, layout: Layout, top: FrameId?, end: Int) -> 
   id.level < layout.levels.size
     and layout.levels[id.level].get(id.function) is some(frame)
     and size_of(firmware, id.function) > 0
-    and frame.address + size_of(firmware, id.function) == end
+    and frame.highest.address + size_of(firmware, id.function) == end
 }
 
 // The non-empty frame that reaches highest, if there is one.
@@ -55,9 +65,9 @@ pub fn Layout.top(self, firmware: Firmware) -> FrameId? {
       invariant ends_at(firmware, self, top, top_end) and top_end >= end_before
 
       size = firmware.functions[function].size
-      if size > 0 and frame.address + size > top_end {
+      if size > 0 and frame.highest.address + size > top_end {
         top = FrameId { level, function }
-        top_end = frame.address + size
+        top_end = frame.highest.address + size
       }
     }
   }
@@ -73,7 +83,7 @@ pub fn Layout.total(self, firmware: Firmware) -> Int {
   claim result == 0 or any frames in @levels {
     any function, frame in frames {
       size_of(firmware, function) > 0
-        and frame.address + size_of(firmware, function) == firmware.memory.start + result
+        and frame.highest.address + size_of(firmware, function) == firmware.memory.start + result
     }
   }
 
@@ -89,7 +99,7 @@ pub fn Layout.fits(self, firmware: Firmware) -> Bool {
 
 pub fn lay_out(firmware: Firmware) -> Layout {
   claim result.levels.size == firmware.levels.size and is_stacked(firmware, result.levels)
-  claim every frames in result.levels { are_aligned(firmware, frames) }
+  claim every frames in result.levels { are_well_formed(firmware, frames) }
   claim is_tight(firmware, result.levels)
 
   // For each mode, the first address that's clear of the levels placed so far.
@@ -98,7 +108,7 @@ pub fn lay_out(firmware: Firmware) -> Layout {
   for level in 0..firmware.levels.size {
     invariant levels.size == level and is_stacked(firmware, levels)
     invariant every frames in levels {
-      are_under(firmware, frames, floors) and are_aligned(firmware, frames)
+      are_under(firmware, frames, floors) and are_well_formed(firmware, frames)
     }
 
     invariant every floor in floors { floor.address >= firmware.memory.start }
@@ -137,22 +147,25 @@ spec fn is_end_in(
     and top.level == level
     and frames.get(top.function) is some(frame)
     and frame.modes.has(mode)
-    and floor.address == frame.address + size_of(firmware, top.function)
+    and floor.address == frame.place(mode).address + size_of(firmware, top.function)
 }
 
-spec fn rests_on(firmware: Firmware, function: FunctionId, frame: Frame, floor: Floor) -> Bool {
-  frame.rests_on == floor.top and is_first_fit(firmware, function, floor.address, frame.address)
+spec fn rests_on(firmware: Firmware, function: FunctionId, place: Place, floor: Floor) -> Bool {
+  place.rests_on == floor.top and is_first_fit(firmware, function, floor.address, place.address)
 }
 
 // Each frame is an entry in all of its modes, and rests on the floor of one of them.
 spec fn are_entries(firmware: Firmware, entries: [Call], floors: [Floor], frames: Frames) -> Bool {
   every function, frame in frames {
     every mode: Mode {
-      if frame.modes.has(mode) { allows(entries, function, mode) }
-    }
-      and any mode in 0..floors.size {
-        allows(entries, function, mode) and rests_on(firmware, function, frame, floors[mode])
+      if frame.modes.has(mode) {
+        place = frame.place(mode)
+        allows(entries, function, mode)
+          and allows(entries, function, place.mode)
+          and place.mode < floors.size
+          and rests_on(firmware, function, place, floors[place.mode])
       }
+    }
   }
 }
 
@@ -164,6 +177,7 @@ proof fn level_is_tight(
   frames: Frames,
 ) {
   require lower.size < firmware.levels.size, is_tight(firmware, lower)
+  require are_well_formed(firmware, frames)
   require every mode, floor in floors { is_real(firmware, lower, mode, floor) }
   require are_entries(firmware, firmware.levels[lower.size].entries, floors, entries)
   require calls_explain(firmware, lower.size, entries, frames, firmware.functions.size)
@@ -186,7 +200,7 @@ spec fn clears_floors(frames: Frames, entry: Call, floors: [Floor]) -> Bool {
 fn place_entries(firmware: Firmware, entries: [Call], floors: [Floor]) -> Frames {
   proved require every floor in floors { floor.address >= firmware.memory.start }
   claim every entry in entries { clears_floors(result, entry, floors) }
-  claim are_aligned(firmware, result)
+  claim are_well_formed(firmware, result)
   claim are_entries(firmware, entries, floors, result)
 
   var frames = Frames()
@@ -201,7 +215,7 @@ fn place_entries(firmware: Firmware, entries: [Call], floors: [Floor]) -> Frames
         earlier < floors.size and is_above(frames, entry.callee, earlier, floors[earlier].address)
       }
 
-      reserve(firmware, edit frames, entry.callee, BitSet.of([mode]), floors[mode])
+      reserve(firmware, edit frames, entry.callee, mode, floors[mode])
     }
   }
 
@@ -210,8 +224,8 @@ fn place_entries(firmware: Firmware, entries: [Call], floors: [Floor]) -> Frames
 
 // Callers come first, so a frame has its final address and modes by the time that its turn comes.
 fn place_calls(firmware: Firmware, level: Size, edit frames: Frames) {
-  proved require are_aligned(firmware, frames)
-  claim are_aligned(firmware, frames)
+  proved require are_well_formed(firmware, frames)
+  claim are_well_formed(firmware, frames)
   claim only_grows(old frames, frames)
   claim calls_are_stacked(firmware, frames, firmware.functions.size)
   claim calls_explain(firmware, level, old frames, frames, firmware.functions.size)
@@ -236,8 +250,8 @@ fn place_calls(firmware: Firmware, level: Size, edit frames: Frames) {
 
 fn place_callees(firmware: Firmware, caller: FrameId, edit frames: Frames) {
   require caller.function < firmware.functions.size
-  proved require are_aligned(firmware, frames)
-  claim are_aligned(firmware, frames)
+  proved require are_well_formed(firmware, frames)
+  claim are_well_formed(firmware, frames)
   claim only_grows(old frames, frames) and agree_up_to(old frames, frames, caller.function)
   claim every call in firmware.functions[caller.function].calls {
     call_is_stacked(firmware, frames, caller.function, call)
@@ -247,7 +261,7 @@ fn place_callees(firmware: Firmware, caller: FrameId, edit frames: Frames) {
 
   function = firmware.functions[caller.function]
   frame = copy (frames.get(caller.function) else return)
-  floor = Floor { address: frame.address + function.size, top: caller }
+  modes = frame.modes.list()
   for at, call in function.calls {
     invariant only_grows(old frames, frames) and agree_up_to(old frames, frames, caller.function)
     invariant every earlier in 0..at {
@@ -256,58 +270,66 @@ fn place_callees(firmware: Firmware, caller: FrameId, edit frames: Frames) {
 
     invariant calls_explain(firmware, caller.level, old frames, frames, caller.function + 1)
 
-    var modes = copy call.modes
-    modes.retain_all(frame.modes)
-    if modes.is_empty() { continue }
-
-    spec before = frames
-    prove any mode: Mode { modes.has(mode) }
-    reserve(firmware, edit frames, call.callee, modes, floor)
-    prove every mode: Mode {
-      if modes.has(mode) {
-        support.is_called_by(firmware, frames, caller.function, call.callee, mode)
+    spec before_call = frames
+    for done, mode in modes {
+      invariant only_grows(before_call, frames) and agree_up_to(old frames, frames, caller.function)
+      invariant calls_explain(firmware, caller.level, old frames, frames, caller.function + 1)
+      invariant every earlier in modes[..done] {
+        if call.modes.has(earlier) {
+          is_above(frames, call.callee, earlier, frame.place(earlier).address + function.size)
+        }
       }
-    }
 
-    prove calls_explain(firmware, caller.level, before, frames, caller.function + 1)
-    proof explanations_add_up(firmware, caller, old frames, before, frames)
+      if not call.modes.has(mode) { continue }
+
+      spec before = frames
+      floor = Floor { address: frame.place(mode).address + function.size, top: caller }
+      reserve(firmware, edit frames, call.callee, mode, floor)
+      prove support.is_called_by(firmware, frames, caller.function, call.callee, mode)
+      prove calls_explain(firmware, caller.level, before, frames, caller.function + 1)
+      proof explanations_add_up(firmware, caller, old frames, before, frames)
+    }
   }
 }
 
-// Makes sure that the function has a frame that's active in these modes and isn't below the floor.
+// Makes sure that in this mode, the function has a frame that's active and isn't below the floor.
 fn reserve(
   firmware: Firmware,
   edit frames: Frames,
   function: FunctionId,
-  modes: BitSet,
+  mode: Mode,
   floor: Floor,
 ) {
-  proved require are_aligned(firmware, frames), floor.address >= firmware.memory.start
-  claim are_aligned(firmware, frames)
+  proved require are_well_formed(firmware, frames), floor.address >= firmware.memory.start
+  claim are_well_formed(firmware, frames)
   claim only_grows(old frames, frames)
-  claim every mode: Mode {
-    if modes.has(mode) { is_above(frames, function, mode, floor.address) }
-  }
-
+  claim is_above(frames, function, mode, floor.address)
   claim every other: FunctionId {
     other == function or identical(frames.get(other), (old frames).get(other))
   }
 
-  // The frame gains no other modes, and moves only as far as the floor forces it to.
-  claim frames.get(function) is some(frame)
-    and (has_not_moved(old frames, function, frame) or rests_on(firmware, function, frame, floor))
-    and every mode: Mode {
-      if frame.modes.has(mode) { modes.has(mode) or has_mode(old frames, function, mode) }
+  // The frame gains no other mode, and moves only as far as the floor forces it to.
+  claim frames.get(function) is some(frame) and every active: Mode {
+    if frame.modes.has(active) {
+      place = frame.place(active)
+      (active == mode or has_mode(old frames, function, active))
+        and (had_place(old frames, function, place)
+          or (place.mode == mode and rests_on(firmware, function, place, floor)))
     }
+  }
 
   address = first_fit(firmware.functions[function], floor.address)
-  edit frame =
-    frames.get_or_insert(function, Frame { address, modes: BitSet.new(), rests_on: floor.top })
-  frame.modes.add_all(modes)
-  if address > frame.address {
-    frame.address = address
-    frame.rests_on = floor.top
+  place = Place { address, rests_on: floor.top, mode }
+  edit frame = frames.get_or_insert(function, Frame { modes: BitSet.new(), highest: place })
+  frame.modes.add(mode)
+  frame.highest.raise_to(place)
+  if firmware.functions[function].size == 0 {
+    frame.by_mode.get_or_insert(mode, place).raise_to(place)
   }
+}
+
+fn Place.raise_to(edit self, other: Place) {
+  if other.address > @address { self = other }
 }
 
 // An empty frame isn't aligned, since its padding would push up the frames above it for nothing.
@@ -323,19 +345,23 @@ fn raise_floors(firmware: Firmware, level: Size, frames: Frames, edit floors: [F
   }
 
   for function, frame in frames {
-    end = frame.address + firmware.functions[function].size
-    raise_to(Floor { address: end, top: FrameId { level, function } }, frame.modes, edit floors)
+    raise_over(firmware, FrameId { level, function }, frame, edit floors)
   }
 }
 
-fn raise_to(lowest: Floor, modes: BitSet, edit floors: [Floor]) {
+fn raise_over(firmware: Firmware, id: FrameId, frame: Frame, edit floors: [Floor]) {
   claim every mode, floor in floors {
+    end = frame.place(mode).address + size_of(firmware, id.function)
     floor.address >= (old floors)[mode].address
-      and (not modes.has(mode) or floor.address >= lowest.address)
-      and (floor == (old floors)[mode] or (modes.has(mode) and floor == lowest))
+      and (not frame.modes.has(mode) or floor.address >= end)
+      and (floor == (old floors)[mode]
+        or (frame.modes.has(mode) and floor.address == end and floor.top == id))
   }
 
+  size = firmware.functions[id.function].size
   for mode, edit floor in floors {
-    if modes.has(mode) and floor.address < lowest.address { floor = lowest }
+    if not frame.modes.has(mode) { continue }
+    end = frame.place(mode).address + size
+    if floor.address < end { floor = Floor { address: end, top: id } }
   }
 }

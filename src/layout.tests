@@ -8,7 +8,7 @@ fn placed(text: Str) -> Text {
   for level, frames in lay_out(firmware).levels {
     priority = firmware.levels[level].priority
     for id, frame in frames {
-      lines.push("{firmware.functions[id].name}@{priority}={frame.address}")
+      lines.push("{firmware.functions[id].name}@{priority}={frame.highest.address}")
     }
   }
 
@@ -82,7 +82,7 @@ fn addresses(sketch: Sketch) -> Map<Activation, Int> {
   var found = Map<Activation, Int>()
   for level, frames in lay_out(firmware).levels {
     for function, frame in frames {
-      found[activation_of(firmware, FrameId { level, function })] = frame.address
+      found[activation_of(firmware, FrameId { level, function })] = frame.highest.address
     }
   }
 

@@ -1,7 +1,7 @@
 // The layout wastes nothing: it has frames only for what can run, and none could lie any lower.
 import ./firmware { Firmware, FunctionId, Mode }
 import ./guarantees {
-  address_of, can_be_active, can_follow, is_active_in, is_entry, keeps_apart, lies_below,
+  address_of, can_be_active, can_follow, is_active_in, is_entry, keeps_apart, lies_below, place_of,
 }
 import ./layout { FrameId, Layout, lay_out }
 import ./stacking { are_aligned, size_of }
@@ -59,7 +59,10 @@ pub proof fn no_frame_could_be_lower(firmware: Firmware, other: Layout, id: Fram
 
   claim if lay_out(firmware) returns layout { is_no_higher(layout, other, id) }
 
-  if lay_out(firmware) returns layout { frame_is_forced(firmware, layout, other, id) }
+  if lay_out(firmware) returns layout {
+    if address_of(layout, id) is none { return }
+    frame_is_forced(firmware, layout, other, layout.levels[id.level][id.function].highest.mode, id)
+  }
 }
 
 // So it's the lowest of those layouts, since it's one of them.
@@ -120,62 +123,95 @@ proof fn frame_can_run(firmware: Firmware, layout: Layout, id: FrameId) {
 
   claim any mode: Mode { can_run(firmware, mode, id) }
 
-  frame = layout.levels[id.level][id.function]
-  if frame.rests_on is some(below) {
-    prove every mode: Mode {
-      if is_active_in(layout, below, mode) and can_follow(firmware, mode, below, id) {
-        can_run(firmware, mode, id)
-      }
-    } by {
-      stack_is_real(firmware, layout, mode, below)
-      stack_grows(
-        firmware,
-        mode,
-        Stack { frames: stack_to(firmware, layout, mode, below) },
-        below,
-        id,
-      )
-    }
-  } else {
-    prove every mode: Mode {
-      if is_entry(firmware, mode, id) { can_run(firmware, mode, id) }
-    } by {
-      prove leads_to(firmware, mode, Stack { frames: [id] }, id)
-    }
+  stack_is_real(firmware, layout, layout.levels[id.level][id.function].highest.mode, id)
+}
+
+// The stack that's found by going down the frames that this one rests on, as far as one that has
+// any bytes. From there down, any stack will do.
+spec fn stack_under(firmware: Firmware, layout: Layout, mode: Mode, id: FrameId) -> [FrameId] {
+  decreases (id.level, id.function)
+
+  if size_of(firmware, id.function) > 0 { return stack_to(firmware, layout, mode, id) }
+  place = place_of(layout, id, mode) else return [id]
+  below = place.rests_on else return [id]
+  if not is_earlier(below, id) { return [id] }
+  stack_under(firmware, layout, mode, below) + [id]
+}
+
+spec fn is_earlier(lower: FrameId, upper: FrameId) -> Bool {
+  lower.level < upper.level or (lower.level == upper.level and lower.function < upper.function)
+}
+
+// In the other layout, some frame of the stack has bytes that reach this address, unless it's the
+// start of the memory.
+spec fn reaches(firmware: Firmware, other: Layout, stack: [FrameId], end: Int) -> Bool {
+  end == firmware.memory.start or any id in stack {
+    size_of(firmware, id.function) > 0
+      and address_of(other, id) is some(address)
+      and end <= address + size_of(firmware, id.function)
   }
 }
 
 // By induction down the frames that it rests on.
-proof fn frame_is_forced(firmware: Firmware, layout: Layout, other: Layout, id: FrameId) {
+proof fn frame_is_forced(
+  firmware: Firmware,
+  layout: Layout,
+  other: Layout,
+  mode: Mode,
+  id: FrameId,
+) {
   require is_tight(firmware, layout.levels), is_safe(firmware, other)
+  require is_active_in(layout, id, mode)
   decreases (id.level, id.function)
 
-  claim is_no_higher(layout, other, id)
+  claim size_of(firmware, id.function) == 0 or is_no_higher(layout, other, id)
+  claim leads_to(firmware, mode, Stack { frames: stack_under(firmware, layout, mode, id) }, id)
+  claim place_of(layout, id, mode) is some(place)
+    and reaches(
+      firmware,
+      other,
+      stack_under(firmware, layout, mode, id),
+      place.address + size_of(firmware, id.function),
+    )
 
-  if address_of(layout, id) is none { return }
-  frame = layout.levels[id.level][id.function]
-  prove is_held_up(firmware, layout.levels, id, frame)
-  if frame.rests_on is some(below) {
-    frame_is_forced(firmware, layout, other, below)
-    prove every mode: Mode {
-      if is_active_in(layout, below, mode) and can_follow(firmware, mode, below, id) {
-        lies_below(firmware, other, below, id)
-      }
-    } by {
-      stack_is_real(firmware, layout, mode, below)
-      frames = stack_to(firmware, layout, mode, below)
-      stack_grows(firmware, mode, Stack { frames }, below, id)
+  place = layout.levels[id.level][id.function].place(mode)
+  prove is_held_up(firmware, layout.levels, id, place)
+  stack_is_real(firmware, layout, mode, id)
+  if place.rests_on is some(below) {
+    frame_is_forced(firmware, layout, other, place.mode, below)
+    frames = stack_under(firmware, layout, place.mode, below)
+    stack_grows(firmware, place.mode, Stack { frames }, below, id)
+    if size_of(firmware, id.function) > 0 {
+      lower = layout.levels[below.level][below.function].place(place.mode)
+      floor = lower.address + size_of(firmware, below.function)
+      top_clears_stack(firmware, other, place.mode, frames, id, floor)
+      first_fit_is_lowest(firmware, other, id, floor, place.address)
     }
-
-    floor = layout.levels[below.level][below.function].address + size_of(firmware, below.function)
-    first_fit_is_lowest(firmware, other, id, floor, frame.address)
   } else {
-    prove every mode: Mode {
-      if is_entry(firmware, mode, id) { address_of(other, id) is not none }
-    } by {
-      prove leads_to(firmware, mode, Stack { frames: [id] }, id)
+    prove leads_to(firmware, place.mode, Stack { frames: [id] }, id)
+    if size_of(firmware, id.function) > 0 {
+      top_clears_stack(firmware, other, place.mode, [], id, firmware.memory.start)
+      first_fit_is_lowest(firmware, other, id, firmware.memory.start, place.address)
     }
   }
+}
+
+proof fn top_clears_stack(
+  firmware: Firmware,
+  other: Layout,
+  mode: Mode,
+  frames: [FrameId],
+  top: FrameId,
+  floor: Int,
+) {
+  require is_safe(firmware, other), size_of(firmware, top.function) > 0
+  require leads_to(firmware, mode, Stack { frames: frames + [top] }, top)
+  require reaches(firmware, other, frames, floor)
+
+  claim address_of(other, top) is some(address) and floor <= address
+
+  prove keeps_apart(firmware, other, frames + [top])
+  prove every at in 0..frames.size { lies_below(firmware, other, frames[at], top) }
 }
 
 proof fn first_fit_is_lowest(

@@ -94,7 +94,7 @@ pub fn Machine.enter(edit self, id: FrameId) {
   }
 
   frame = @layout.frame(id) else fail @fault(id, :no_frame)
-  offset = frame.address - @firmware.memory.start
+  offset = frame.highest.address - @firmware.memory.start
   size = @firmware.functions[id.function].size
   if not 0 <= offset <= @bytes.size - size { fail @fault(id, :outside_total) }
 

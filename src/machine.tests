@@ -26,8 +26,8 @@ test "an overlap is reported at its first byte, and nothing else is" (
 ) {
   firmware = two_functions(outer_size, inner_size)
   var layout = lay_out(firmware)
-  layout.levels[0][0].address = 100 + outer_offset
-  layout.levels[0][1].address = 100 + inner_offset
+  layout.levels[0][0].highest.address = 100 + outer_offset
+  layout.levels[0][1].highest.address = 100 + inner_offset
 
   var machine = Machine(firmware, layout, 12)
   machine.enter(outer)
@@ -50,7 +50,7 @@ test "a frame has to exist, and to lie within the total" {
   var short = Machine(firmware, layout, 4)
   expect short.enter(inner) fails Fault { problem: :outside_total, .. }
 
-  layout.levels[0][0].address = 99
+  layout.levels[0][0].highest.address = 99
   _ = layout.levels[0].swap_remove(1)
   var machine = Machine(firmware, layout, 5)
   expect machine.enter(outer) fails Fault { problem: :outside_total, .. }

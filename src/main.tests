@@ -79,7 +79,7 @@ fn main_with_overlap() -> u8 {
   }
 
   var placed = layout.lay_out(firmware)
-  placed.levels[0][1].address = 3
+  placed.levels[0][1].highest.address = 3
   print_and_check(firmware, placed) catch failure { return report_failure(failure) }
   0
 }

@@ -18,10 +18,10 @@ pub fn memory_map(firmware: Firmware, layout: Layout) -> Text {
     function = firmware.functions[id.function]
     frame = layout.levels[id.level][id.function]
     rows.push([
-      hex(frame.address),
-      if function.size == 0 { "-" } else { hex(frame.address + function.size - 1) },
+      hex(frame.highest.address),
+      if function.size == 0 { "-" } else { hex(frame.highest.address + function.size - 1) },
       "{function.size}",
-      picture(frame.address - firmware.memory.start, function.size, total),
+      picture(frame.highest.address - firmware.memory.start, function.size, total),
       "{firmware.levels[id.level].priority}",
       function.name,
       if is_every_mode(firmware, frame.modes) {
@@ -54,13 +54,11 @@ pub fn longest_chain(firmware: Firmware, layout: Layout) -> Text {
   if steps.is_empty() { return "" }
 
   var rows: List<List<Text>> = [["Padding", "Bytes", "Sum", "Step"]]
+  var sum = 0
   for step in steps {
-    rows.push([
-      "{step.padding}",
-      "{firmware.functions[step.id.function].size}",
-      "{layout.end(firmware, step.id) - firmware.memory.start}",
-      describe(firmware, step),
-    ])
+    size = firmware.functions[step.id.function].size
+    sum += step.padding + size
+    rows.push(["{step.padding}", "{size}", "{sum}", describe(firmware, step)])
   }
 
   var text = "Chain that sets the total\n" + unicode.format_table(rows, [:right, :right, :right])
@@ -99,7 +97,7 @@ fn by_address(firmware: Firmware, layout: Layout) -> List<FrameId> {
 
   ids.sorted_by(id => {
     (
-      layout.levels[id.level][id.function].address,
+      layout.levels[id.level][id.function].highest.address,
       id.level,
       firmware.functions[id.function].name[..],
     )

@@ -10,7 +10,7 @@ fn verdict(text: Str, moves: [(Str, Int)]) -> Text {
   for (name, address) in moves {
     id = firmware.functions.find_where(f => f.name == name) else panic("no such function")
     for edit frames in layout.levels {
-      if edit frames.get(id) is some(frame) { frame.address = address }
+      if edit frames.get(id) is some(frame) { frame.highest.address = address }
     }
   }
 
@@ -51,7 +51,7 @@ test "a sweep interrupts the highest frame that has bytes, and not an empty one 
   )
 
   var layout = lay_out(firmware)
-  for _, edit frame in layout.levels[1] { frame.address = 7 }
+  for _, edit frame in layout.levels[1] { frame.highest.address = 7 }
   var machine = Machine(firmware, layout, 12)
   expect sweep_mode(firmware, layout, edit machine, 0) fails Fault { function: "b", .. }
 }
@@ -78,13 +78,13 @@ fn plant_overlap(sketch: Sketch, lower: Activation, upper: Activation) -> (Text,
     for function in frames.keys() {
       activation = activation_of(firmware, FrameId { level, function })
       if activation == lower {
-        frames[function].address = sketch.start()
+        frames[function].highest.address = sketch.start()
       } else if activation == upper {
-        frames[function].address = shared
+        frames[function].highest.address = shared
       } else if sketch.size(activation.function) == 0 {
-        frames[function].address = sketch.start()
+        frames[function].highest.address = sketch.start()
       } else {
-        frames[function].address = free
+        frames[function].highest.address = free
         free += sketch.size(activation.function)
       }
     }
@@ -199,7 +199,7 @@ test "an interrupt's frame that overlaps the highest byte beneath it is always c
   for level, edit frames in layout.levels {
     for function in frames.keys() {
       if activation_of(firmware, FrameId { level, function }) == upper {
-        frames[function].address = addresses[lower] + sketch.size(lower.function) - 1
+        frames[function].highest.address = addresses[lower] + sketch.size(lower.function) - 1
       }
     }
   }

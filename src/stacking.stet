@@ -7,22 +7,27 @@ pub spec fn size_of(firmware: Firmware, function: FunctionId) -> Int {
   if function < firmware.functions.size { firmware.functions[function].size } else { 0 }
 }
 
-// The function has a frame that's active in the mode, and that isn't below the floor.
+// In this mode, the function has a frame that's active and isn't below the floor.
 pub spec fn is_above(frames: Frames, function: FunctionId, mode: Mode, floor: Int) -> Bool {
-  frames.get(function) is some(frame) and frame.modes.has(mode) and frame.address >= floor
+  frames.get(function) is some(frame)
+    and frame.modes.has(mode)
+    and frame.place(mode).address >= floor
 }
 
 // No frame that's active in the mode reaches past the ceiling.
 pub spec fn are_below(firmware: Firmware, frames: Frames, mode: Mode, ceiling: Int) -> Bool {
   every function, frame in frames {
-    if frame.modes.has(mode) { frame.address + size_of(firmware, function) <= ceiling }
+    if frame.modes.has(mode) {
+      frame.place(mode).address + size_of(firmware, function) <= ceiling
+    }
   }
 }
 
 // No frame has a byte at this address or above it. An empty frame has no bytes.
 pub spec fn end_by(firmware: Firmware, frames: Frames, address: Int) -> Bool {
   every function, frame in frames {
-    size_of(firmware, function) == 0 or frame.address + size_of(firmware, function) <= address
+    size_of(firmware, function) == 0
+      or frame.highest.address + size_of(firmware, function) <= address
   }
 }
 
@@ -30,16 +35,28 @@ pub spec fn end_by(firmware: Firmware, frames: Frames, address: Int) -> Bool {
 pub spec fn are_aligned(firmware: Firmware, frames: Frames) -> Bool {
   every id, frame in frames {
     firmware.functions.get(id) is some(function)
-      and frame.address >= firmware.memory.start
-      and (function.size == 0 or frame.address % function.alignment == 0)
+      and frame.highest.address >= firmware.memory.start
+      and (function.size == 0 or frame.highest.address % function.alignment == 0)
   }
 }
 
-// No frame is lost, moves down or loses a mode.
+// Each frame is aligned and can be active. An empty one has a place for each of its modes, and any
+// other has one place for them all.
+pub spec fn are_well_formed(firmware: Firmware, frames: Frames) -> Bool {
+  are_aligned(firmware, frames) and every function, frame in frames {
+    frame.modes.has(frame.highest.mode) and every mode: Mode {
+      frame.by_mode.has(mode) == (size_of(firmware, function) == 0 and frame.modes.has(mode))
+        and frame.place(mode).address >= firmware.memory.start
+        and (not frame.by_mode.has(mode) or frame.place(mode).mode == mode)
+    }
+  }
+}
+
+// No frame loses a mode, or moves down in one.
 pub spec fn only_grows(before: Frames, after: Frames) -> Bool {
   every function, frame in before {
-    after.get(function) is some(later) and later.address >= frame.address and every mode: Mode {
-      if frame.modes.has(mode) { later.modes.has(mode) }
+    after.has(function) and every mode: Mode {
+      if frame.modes.has(mode) { is_above(after, function, mode, frame.place(mode).address) }
     }
   }
 }
@@ -61,7 +78,7 @@ pub spec fn call_is_stacked(
   frame = frames.get(caller) else return true
   every mode: Mode {
     if frame.modes.has(mode) and call.modes.has(mode) {
-      is_above(frames, call.callee, mode, frame.address + size_of(firmware, caller))
+      is_above(frames, call.callee, mode, frame.place(mode).address + size_of(firmware, caller))
     }
   }
 }
@@ -83,7 +100,9 @@ pub spec fn entries_are_stacked(firmware: Firmware, levels: [Frames], level: Int
         if entry.modes.has(mode) {
           levels[level].get(entry.callee) is some(frame)
             and frame.modes.has(mode)
-            and every lower in 0..level { are_below(firmware, levels[lower], mode, frame.address) }
+            and every lower in 0..level {
+              are_below(firmware, levels[lower], mode, frame.place(mode).address)
+            }
         }
       }
     }

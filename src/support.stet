@@ -2,8 +2,8 @@
 // lowest.stet shows that they leave no frame higher than it has to be.
 import ./firmware { Call, Firmware, FunctionId, Mode }
 import ./guarantees { allows, can_follow, is_entry }
-import ./layout { Frame, FrameId, Frames }
-import ./stacking { agree_up_to, only_grows, size_of }
+import ./layout { FrameId, Frames, Place }
+import ./stacking { agree_up_to, are_well_formed, only_grows, size_of }
 
 // The address is the floor, plus just the padding that the function's alignment needs.
 pub spec fn is_first_fit(firmware: Firmware, id: FunctionId, floor: Int, address: Int) -> Bool {
@@ -16,34 +16,32 @@ pub spec fn has_mode(frames: Frames, function: FunctionId, mode: Mode) -> Bool {
   frames.get(function) is some(frame) and frame.modes.has(mode)
 }
 
-// The function had a frame before, at the same address and for the same reason.
-pub spec fn has_not_moved(before: Frames, function: FunctionId, frame: Frame) -> Bool {
+// The function had this place before, in one of its modes.
+pub spec fn had_place(before: Frames, function: FunctionId, place: Place) -> Bool {
   before.get(function) is some(earlier)
-    and earlier.address == frame.address
-    and earlier.rests_on == frame.rests_on
+    and earlier.modes.has(place.mode)
+    and earlier.place(place.mode) == place
 }
 
-// The frame lies just above that of a caller, which is among the first `count` functions.
+// The place is just above that of a caller, which is among the first `count` functions.
 pub spec fn rests_on_caller(
   firmware: Firmware,
   frames: Frames,
   id: FrameId,
-  frame: Frame,
+  place: Place,
   count: Int,
 ) -> Bool {
-  frame.rests_on is some(caller)
+  place.rests_on is some(caller)
     and caller.level == id.level
     and caller.function < count
     and frames.get(caller.function) is some(lower)
     and is_first_fit(
       firmware,
       id.function,
-      lower.address + size_of(firmware, caller.function),
-      frame.address,
+      lower.place(place.mode).address + size_of(firmware, caller.function),
+      place.address,
     )
-    and any mode: Mode {
-      is_called_by(firmware, frames, caller.function, id.function, mode)
-    }
+    and is_called_by(firmware, frames, caller.function, id.function, place.mode)
 }
 
 pub spec fn is_called_by(
@@ -72,8 +70,18 @@ pub spec fn calls_explain(
   count: Int,
 ) -> Bool {
   every function, frame in frames {
-    has_not_moved(before, function, frame)
-      or rests_on_caller(firmware, frames, FrameId { level, function }, frame, count)
+    every mode: Mode {
+      if frame.modes.has(mode) {
+        had_place(before, function, frame.place(mode))
+          or rests_on_caller(
+            firmware,
+            frames,
+            FrameId { level, function },
+            frame.place(mode),
+            count,
+          )
+      }
+    }
   }
     and every function, frame in frames {
       every mode: Mode {
@@ -84,24 +92,23 @@ pub spec fn calls_explain(
     }
 }
 
-// The frame lies just above the one that it rests on, which can be running when it begins. If it
-// rests on none, it's an entry at the start of the memory.
-pub spec fn is_held_up(firmware: Firmware, levels: [Frames], id: FrameId, frame: Frame) -> Bool {
-  below = frame.rests_on
-    else return is_first_fit(firmware, id.function, firmware.memory.start, frame.address)
-      and any mode: Mode { is_entry(firmware, mode, id) }
+// The place is just above the frame that it rests on, which can be running when this one begins. If
+// it rests on none, it's an entry's, at the start of the memory.
+pub spec fn is_held_up(firmware: Firmware, levels: [Frames], id: FrameId, place: Place) -> Bool {
+  below = place.rests_on
+    else return is_first_fit(firmware, id.function, firmware.memory.start, place.address)
+      and is_entry(firmware, place.mode, id)
 
   below.level < levels.size
     and levels[below.level].get(below.function) is some(lower)
     and is_first_fit(
       firmware,
       id.function,
-      lower.address + size_of(firmware, below.function),
-      frame.address,
+      lower.place(place.mode).address + size_of(firmware, below.function),
+      place.address,
     )
-    and any mode: Mode {
-      lower.modes.has(mode) and can_follow(firmware, mode, below, id)
-    }
+    and lower.modes.has(place.mode)
+    and can_follow(firmware, place.mode, below, id)
 }
 
 // In each of its modes, a frame is an entry, or is called by another that has that mode.
@@ -118,13 +125,18 @@ pub spec fn modes_are_needed(firmware: Firmware, level: Size, frames: Frames) ->
 
 pub spec fn are_held_up(firmware: Firmware, levels: [Frames], level: Size, frames: Frames) -> Bool {
   every function, frame in frames {
-    is_held_up(firmware, levels, FrameId { level, function }, frame)
+    every mode: Mode {
+      if frame.modes.has(mode) {
+        is_held_up(firmware, levels, FrameId { level, function }, frame.place(mode))
+      }
+    }
   }
 }
 
 pub spec fn is_tight(firmware: Firmware, levels: [Frames]) -> Bool {
   every level in 0..levels.size {
-    are_held_up(firmware, levels, level, levels[level])
+    are_well_formed(firmware, levels[level])
+      and are_held_up(firmware, levels, level, levels[level])
       and modes_are_needed(firmware, level, levels[level])
   }
 }
