@@ -89,6 +89,7 @@ pub fn Firmware.new(
 
   // There's an order, so there's no cycle.
   prove every ids: List<FunctionId> { not call_order.is_cycle(functions, ids) } by {
+    // Every call leads further along the order, so none leads back.
     call_order.order_rules_out_cycle(functions, order, ids)
   }
 

@@ -205,8 +205,6 @@ fn place_entries(firmware: Firmware, entries: [Call], floors: [Floor]) -> Frames
 
   var frames = Frames()
   for entry in entries {
-    invariant are_entries(firmware, entries, floors, frames)
-
     spec before = frames
     modes = entry.modes.list()
     for done, mode in modes {

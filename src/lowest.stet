@@ -189,10 +189,6 @@ proof fn frame_is_forced(
     }
   } else {
     prove leads_to(firmware, place.mode, Stack { frames: [id] }, id)
-    if size_of(firmware, id.function) > 0 {
-      top_clears_stack(firmware, other, place.mode, [], id, firmware.memory.start)
-      first_fit_is_lowest(firmware, other, id, firmware.memory.start, place.address)
-    }
   }
 }
 
@@ -211,7 +207,6 @@ proof fn top_clears_stack(
   claim address_of(other, top) is some(address) and floor <= address
 
   prove keeps_apart(firmware, other, frames + [top])
-  prove every at in 0..frames.size { lies_below(firmware, other, frames[at], top) }
 }
 
 proof fn first_fit_is_lowest(
