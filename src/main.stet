@@ -87,6 +87,13 @@ fn main() -> u8 {
     } and placed.fits(firmware)
   }
 
+  // It's also the one that's checked, against its own total.
+  claim before simulation.run(firmware, placed, total) {
+    any report.memory_map(shown_firmware, shown) returned _ {
+      identical(shown_firmware, firmware) and identical(shown, placed)
+    } and total == placed.total(firmware)
+  }
+
   options = cli.read<Options>("overlay") catch e { return cli.report(e) }
   run(options) catch failure { return report_failure(failure) }
   0

@@ -28,7 +28,12 @@ pub fn run(firmware: Firmware, layout: Layout, total: Size) -> Int {
 
   claim if succeeds { Machine.enter never failed }
   claim if succeeds { Machine.leave never failed }
+
+  // Those calls are made on one machine, which has this layout and total.
   claim Machine.new.calls.size == 1
+  claim before Machine.new(its_firmware, its_layout, its_total) {
+    identical(its_firmware, firmware) and identical(its_layout, layout) and its_total == total
+  }
 
   var machine = Machine(firmware, layout, total)
   for mode in 0..firmware.modes.size { sweep_mode(firmware, layout, edit machine, mode) }
