@@ -11,6 +11,10 @@
   from the start of the memory up to and including the highest byte of any frame.
 - **Which way do priorities run?** A higher number interrupts a lower one. Some processors number
   them the other way, and their users have to turn the numbers round.
+- **Must a function's frames at two priorities be apart even if no mode allows both?** We list a frame
+  for each, but let them share bytes then, so both may have the same address.
+- **Should a function that nothing reaches be an error?** We give it no frame, name it in the map and
+  exit with 0. If that's because a `call` line was forgotten, only a reader of the map will notice.
 
 ## Rules that must always hold
 1. Two frames that can be active together never share a byte.
@@ -26,8 +30,6 @@
   changes. So the total can be more than any one mode needs, and the report says when its chain mixes
   modes.
 - Frames are placed by longest paths alone. A gap lower down isn't filled, even if a frame would fit.
-- A function's frames at two priorities may share bytes if no mode allows both.
-- A function that nothing reaches gets no frame. The map names it, and that isn't an error.
 - A frame of 0 bytes isn't aligned, and neither moves another frame nor counts toward the total. The
   map lists it at the end of the highest frame that can be active beneath it.
 - Alignment applies to the address itself, and padding counts toward the total.

@@ -64,6 +64,11 @@ priority that it's running at.
 | 2 | The command line is wrong, or the input can't be read. |
 | 3 | The output couldn't be written. |
 | 4 | The layout failed its check, which would be a bug in `overlay`. |
+| 101 | `overlay` crashed, or couldn't write its `--help`. |
+| 102 | The computer ran out of memory. |
+| 141 | The output's reader went away, as `head` does. |
+
+The map is printed before it's checked, so use it only if the exit code is 0.
 
 ## What's proved
 The proofs begin with the functions, calls and entries that were read from the description, and end
@@ -87,10 +92,11 @@ with the layout and the chain, before they're turned into text.
 - **The memory.** No frame begins before the memory does, and each that has any bytes is aligned as it
   asks. A map is made only of the layout that these proofs are about, and only if no frame has a byte
   past the memory's end.
-- **The check.** Once the simulated calls have all returned, damage has been reported if any two frames
-  that were active together shared a byte, and not otherwise (src/machine.stet). The check passes only
-  if they've all returned without any. Apart from `--help`, the command exits with 0 only after the
-  check has passed, and it exits with 4 exactly when the check fails (src/main.stet).
+- **The check.** It's run on the layout that was printed (src/main.stet). Once the simulated calls have
+  all returned, damage has been reported if any two frames that were active together shared a byte,
+  and not otherwise (src/machine.stet). The check passes only if they've all returned without any.
+  Apart from `--help`, the command exits with 0 only after the check has passed, and it exits with 4
+  exactly when the check fails.
 
 ## What's only tested, or checked on each run
 - Reading the description is only tested, and a misread line would get past both the proofs and the
@@ -99,11 +105,12 @@ with the layout and the chain, before they're turned into text.
   compared with a slow model that lists every possible stack of small generated firmware. The Overlay
   column and the messages have only examples.
 - Which calls the simulation makes is only tested. Each run makes every call that can happen, in each
-  mode and at each priority, and then up to 1,000 random stacks. That doesn't cover every path, so it
-  could miss an overlap on a rare one. On generated firmware, it's tested to catch an overlap with a
-  caller, or with the highest frame that's interrupted, and to pass one between frames that are never
+  mode and at each priority, and then up to 1,000 random stacks. That doesn't cover every path, and with
+  a hundred functions it can miss an overlap between frames that are two calls apart. So it's the
+  proofs that rule those out. On generated firmware, the simulation is tested to catch an overlap with
+  a caller, or with the highest frame that's interrupted, and to pass one between frames that are never
   active together. On three small firmwares, an overlap is planted between every pair of frames.
 - That the simulated calls write the last byte of the total is checked on each run.
-- It's tested, and not proved, that the command finishes and doesn't crash. 5,000 functions with 16
-  priorities take about 0.05 s, and 100,000 with a million calls and 8 priorities about 4 s. The
-  simulation needs as much memory as the total.
+- It's tested, and not proved, that the command finishes, doesn't crash, and prints a map whenever a
+  good description's frames fit. 5,000 functions with 16 priorities take about 0.1 s, and 100,000 with
+  a million calls and 8 priorities about 4 s. The simulation needs as much memory as the total.
