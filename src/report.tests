@@ -24,6 +24,28 @@ test "the chain shows padding, and says when no one mode runs it" {
   ]
 }
 
+// The map lists the empty handler at 2, above other, but in mode x it begins at 1.
+test "an empty frame adds nothing to the chain's sum, wherever the map lists it" {
+  firmware = description.read("""
+    modes x y
+    function handler 0
+    function work 1 align 2
+    function other 2
+    start handler in x
+    start other in y
+    interrupt handler priority 1
+    call handler -> work in x
+    """)
+
+  expect longest_chain(firmware, lay_out(firmware)).lines()[2..] == [
+    "      0      0    0  start handler in x",
+    "      0      1    1    -> work in x",
+    "      0      0    1  interrupt handler priority 1",
+    "      1      1    3    -> work in x",
+    "",
+  ]
+}
+
 test "frames that touch aren't drawn in the same column" {
   expect picture(0, 8, 80) == "###............................."
   expect picture(8, 72, 80) == "...#############################"
@@ -97,9 +119,11 @@ test "each row of the printed chain is a line of the description, and they add u
     }
 
     expect words[modes_at..].join(" ") == if modes == "a b c" { "" } else { "in {modes}" }
-    expect end + number(words[0]) == addresses[activation]
-    expect number(words[1]) == sketch.size(activation.function)
-    end = addresses[activation] + sketch.size(activation.function)
+    size = sketch.size(activation.function)
+    address = if size == 0 { end } else { addresses[activation] }
+    expect end + number(words[0]) == address
+    expect number(words[1]) == size
+    end = address + size
     expect number(words[2]) == end - sketch.start()
     chain.push(activation)
   }
