@@ -1,31 +1,35 @@
 # Notes
 
 ## Open questions about the spec
-- **When may the mode change?** The spec calls the modes mutually exclusive, and no more. We assume
-  that the mode changes only when everything in progress, at every priority, is allowed in the new
-  mode too. Firmware that switches to diagnostics while a driving-only call is running, or has been
-  interrupted, breaks the layout, and the command can't see that.
-- **Is a cycle recursion if it can never run,** because nothing calls it or its calls are in
-  different modes? We refuse every cycle, which is the safer reading.
-- **Is "the highest byte used" an address or a count?** We count: the total is the number of bytes
-  from the start of the memory up to and including the highest byte of any frame.
-- **Which way do priorities run?** A higher number interrupts a lower one. Some processors number
-  them the other way, and their users have to turn the numbers round.
-- **Must a function's frames at two priorities be apart even if no mode allows both?** We list a frame
-  for each, but let them share bytes then, so both may have the same address.
-- **Should a function that nothing reaches be an error?** We give it no frame, name it in the map and
-  exit with 0. If that's because a `call` line was forgotten, only a reader of the map will notice.
+None.
 
 ## Rules that must always hold
-1. Two frames that can be active together never share a byte.
+1. Whatever can run has a frame, and two frames that can be active together never share a byte,
+   however many declared switches happen while calls and interrupts are in progress.
 2. Recursion is refused, and the message names a cycle that's really there.
 3. A function that can be reached from two interrupt levels has a separate frame for each.
 4. The reported total equals the highest byte used.
 5. No frame lies higher than its callers, the code that it interrupts and its alignment force it to,
    and the printed chain accounts for every byte of the total.
 6. The simulated calls report an overlap between any two frames that they make active together.
+7. No call or entry gains a mode unless a switch calls for it. When a function can switch from mode A
+   to mode B, just the calls and entries that can be in progress then gain B: those that lead to it in
+   A, and all that can run in A at a lower priority. What has gained B counts for the switches out of B.
 
 ## Other rules
+- A description with `switch` lines gets the report and exit code that it would get without them, if
+  the modes that they call for were added to its `in` lists by hand.
+- Each callee of a `call` line gains modes by itself. If two lines declare the same call or entry,
+  only one that allows A gains B. That shows only in the number of simulated calls.
+- A function of 0 bytes switches like any other. A switch that can never run, or that leads to the
+  mode it's already in, changes nothing and isn't an error.
+- A change of mode that isn't declared is safe only if everything in progress is allowed in the new
+  mode. The command can't see one that isn't.
+- A higher number interrupts a lower one.
+- Every cycle is refused, even one that can never run.
+- The total is a count of bytes from the start of the memory, and not an address.
+- A function's frames at two priorities may share bytes if they can never be active together.
+- A function that nothing reaches gets no frame and is named in the map. It isn't an error.
 - A frame's bytes have one address in all modes, since its function may be running when the mode
   changes. So the total can be more than any one mode needs, and the report says when its chain mixes
   modes.
