@@ -6,10 +6,12 @@
 //   call CALLER -> CALLEE... [in MODE...]
 //   start NAME [in MODE...]
 //   interrupt NAME priority NUMBER [in MODE...]
+//   switch FUNCTION to MODE [in MODE...]
 import bitset { BitSet }
 import ./firmware {
   Alignment, ByteCount, Call, Firmware, Function, FunctionId, Level, Memory, Mode,
 }
+import ./switches { CallGraph, Switch }
 
 pub data BadLine { line_number: Int, problem: Problem }
 pub data NothingRuns {}
@@ -51,7 +53,7 @@ NothingRuns is Shown {
   fn text(self) -> Text { "nothing can run: add a `start` or an `interrupt` line" }
 }
 
-const keywords = "memory, modes, function, call, start or interrupt"
+const keywords = "memory, modes, function, call, start, interrupt or switch"
 const name_characters = ascii_set_where(c => c.is_letter() or c.is_digit() or "_.:$".has(c))
 
 // The one mode of a description that declares none. No line can name it.
@@ -63,6 +65,7 @@ type Draft {
   function_ids: Map<Text, FunctionId> = Map(),
   functions: List<Function> = [],
   entries_by_priority: Map<Int, List<Call>> = Map(),
+  switches: List<Switch> = [],
 }
 
 pub fn read(input: [u8]) -> Firmware {
@@ -74,7 +77,8 @@ pub fn read(input: [u8]) -> Firmware {
   if draft.entries_by_priority.is_empty() { fail NothingRuns {} }
   levels = draft.entries_by_priority.map((priority, entries) => Level { priority, entries })
   modes: List<Text> = if draft.mode_ids.is_empty() { [default_mode] } else { draft.mode_ids.keys() }
-  Firmware(draft.memory else Memory {}, modes, take draft.functions, levels)
+  graph = switches.widen(CallGraph { functions: take draft.functions, levels }, draft.switches)
+  Firmware(draft.memory else Memory {}, modes, take graph.functions, take graph.levels)
 }
 
 // Passes on the words of each line that has any, and adds the line's number to a failure.
@@ -104,12 +108,13 @@ fn Draft.declare(edit self, words: [Str]) {
     ["function", name, size] => @add_function(name, size, "1")
     ["function", name, size, "align", alignment] => @add_function(name, size, alignment)
     ["function", ..] => fail Problem.expected("function NAME BYTES [align BYTES]")
-    ["call" | "start" | "interrupt", ..] => {}
+    ["call" | "start" | "interrupt" | "switch", ..] => {}
     else => fail Problem.unknown_keyword(words[0])
   }
 }
 
 fn Draft.connect(edit self, words: [Str]) {
+  if words[0] == "switch" { return @add_switch(words) }
   if words[0] is not "call" | "start" | "interrupt" { return }
 
   modes_at = words.find("in") else words.size
@@ -150,8 +155,21 @@ fn Draft.add_entry(edit self, name: Str, priority: Int, modes: BitSet) {
   @entries_by_priority.get_or_insert(priority, []).push(Call { callee, modes })
 }
 
+// The form is tested first, so that `switch f in a to b` isn't refused for a mode called `to`.
+fn Draft.add_switch(edit self, words: [Str]) {
+  modes_at = words.find("in") else words.size
+  ["switch", name, "to", mode] =
+    words[..modes_at] else fail Problem.expected("switch FUNCTION to MODE [in MODE...]")
+  function = @function_id(name)
+  @switches.push(Switch { function, to: @mode_id(mode), from: @read_modes(words[modes_at..]) })
+}
+
 fn Draft.function_id(self, name: Str) -> FunctionId {
   @function_ids.get(name) else fail Problem.unknown_function(name)
+}
+
+fn Draft.mode_id(self, name: Str) -> Mode {
+  @mode_ids.get(name) else fail Problem.unknown_mode(name)
 }
 
 // Reads the words from `in` onward. A line that has no `in` applies in every mode.
@@ -160,10 +178,7 @@ fn Draft.read_modes(self, words: [Str]) -> BitSet {
   if words.size == 1 { fail Problem.expected("in MODE...") }
 
   var modes = BitSet.new()
-  for name in words[1..] {
-    modes.add(@mode_ids.get(name) else fail Problem.unknown_mode(name))
-  }
-
+  for name in words[1..] { modes.add(@mode_id(name)) }
   modes
 }
 

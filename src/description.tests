@@ -135,6 +135,8 @@ test "a line can use just the names that are declared, and each only as what it 
   for name in firmware.modes + firmware.functions.map(f => f.name) + ["x", "y"] {
     expect (name, refusal(text + "start f in {name}") == "accepted")
       == (name, modes.words().has(name))
+    expect (name, refusal(text + "switch f to {name}") == "accepted")
+      == (name, modes.words().has(name))
     expect (name, refusal(text + "start {name}") == "accepted") == (name, name == "f")
   }
 }
@@ -153,6 +155,7 @@ test "a call isn't lost in the comment before it, when that ends with just a CR"
 
 test "a function may have a keyword's name" {
   expect refusal("function start 1\nfunction call 1\ncall start -> call\nstart start") == "accepted"
+  expect refusal("modes to\nfunction switch 1\nstart switch\nswitch switch to to") == "accepted"
 }
 
 test "a mistake is refused with its line" {
@@ -189,6 +192,16 @@ test "a mistake is refused with its line" {
     ("start f in m n", "mode `n` isn't declared"),
     ("interrupt f", "expected `interrupt NAME priority NUMBER [in MODE...]`"),
     ("interrupt f priority 0", "`0` isn't a priority from 1 to 2^63 - 1"),
+    ("switch", "expected `switch FUNCTION to MODE [in MODE...]`"),
+    ("switch f m", "expected `switch FUNCTION to MODE [in MODE...]`"),
+    ("switch f to", "expected `switch FUNCTION to MODE [in MODE...]`"),
+    ("switch f to in m", "expected `switch FUNCTION to MODE [in MODE...]`"),
+    ("switch f to m m", "expected `switch FUNCTION to MODE [in MODE...]`"),
+    ("switch f in m to m", "expected `switch FUNCTION to MODE [in MODE...]`"),
+    ("switch f to m in", "expected `in MODE...`"),
+    ("switch g to m", "function `g` isn't declared"),
+    ("switch f to n", "mode `n` isn't declared"),
+    ("switch f to m in m n", "mode `n` isn't declared"),
   )
 
   expect refusal("modes m\n\nfunction f 1\n{line}\nstart f") == "line 4: {reason}"
@@ -199,7 +212,7 @@ test "there's only one memory" {
 }
 
 test "a description in which nothing runs is refused" {
-  expect read(each("", "function f 1")) fails NothingRuns {}
+  expect read(each("", "function f 1", "modes m\nfunction f 1\nswitch f to m")) fails NothingRuns {}
   expect refusal("") == "nothing can run: add a `start` or an `interrupt` line"
 }
 
@@ -207,4 +220,9 @@ test "a cycle is refused even if it can never run" {
   declarations = "modes x y\nfunction a 1\nfunction b 1\nfunction main 1\nstart main\n"
   expect refusal(declarations + "call a -> b in x\ncall b -> a in y")
     == "recursion isn't allowed: a -> b -> a"
+}
+
+test "a cycle is refused even if it leads to a switch" {
+  expect refusal("modes x y\nfunction a 1\nstart a in x\ncall a -> a in x\nswitch a to y")
+    == "recursion isn't allowed: a -> a"
 }

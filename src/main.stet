@@ -19,6 +19,7 @@ import ./simulation
 //   call CALLER -> CALLEE... [in MODE...]
 //   start NAME [in MODE...]
 //   interrupt NAME priority NUMBER [in MODE...]
+//   switch FUNCTION to MODE [in MODE...]
 data Options {
   file: cli.FileOrDash?,  // the description, which is otherwise read from standard input
 }
