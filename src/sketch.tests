@@ -14,6 +14,8 @@ pub table Guard | suffix: Str | modes: Str {
   always        | ""          | "abc"
   a             | " in a"     | "a"
   b             | " in b"     | "b"
+  c             | " in c"     | "c"
+  a_or_b        | " in a b"   | "ab"
   a_or_c        | " in a c"   | "ac"
   b_or_c        | " in c b"   | "bc"
 }
@@ -88,28 +90,41 @@ pub fn Sketch.text(self) -> Text {
   text
 }
 
+// The entries and calls that one mode allows.
+data Allowed { entries: List<Entry>, calls: List<(Int, Int, Guard)> }
+
+fn Sketch.allowed_in(self, mode: u8) -> Allowed {
+  Allowed {
+    entries: @entries().filter(entry => entry.guard.modes.bytes.has(mode)),
+    calls: @calls().filter(((_, _, guard)) => guard.modes.bytes.has(mode)),
+  }
+}
+
+fn Allowed.on_top_of(self, stack: [Activation]) -> Set<Activation> {
+  var next = Set<Activation>()
+  for entry in @entries {
+    if stack.all(below => below.priority < entry.priority) {
+      next.add(Activation { priority: entry.priority, function: entry.function })
+    }
+  }
+
+  for (caller, callee, _) in @calls {
+    if stack.last() is some(top) and top.function == caller {
+      next.add(Activation { priority: top.priority, function: callee })
+    }
+  }
+
+  next
+}
+
 // Every stack of activations that can exist in the mode, which is 'a', 'b' or 'c', bottom first.
 pub fn Sketch.stacks_in(self, mode: u8) -> List<List<Activation>> {
-  entries = @entries().filter(entry => entry.guard.modes.bytes.has(mode))
-  calls = @calls().filter(((_, _, guard)) => guard.modes.bytes.has(mode))
+  allowed = @allowed_in(mode)
   var stacks: List<List<Activation>> = [[]], done = 0
   while done < stacks.size {
     stack = copy stacks[done]
     done += 1
-    var next = Set<Activation>()
-    for entry in entries {
-      if stack.all(below => below.priority < entry.priority) {
-        next.add(Activation { priority: entry.priority, function: entry.function })
-      }
-    }
-
-    for (caller, callee, _) in calls {
-      if stack.last() is some(top) and top.function == caller {
-        next.add(Activation { priority: top.priority, function: callee })
-      }
-    }
-
-    for activation in next { stacks.push(stack + [activation]) }
+    for activation in allowed.on_top_of(stack) { stacks.push(stack + [activation]) }
   }
 
   copy stacks[1..]
@@ -178,4 +193,89 @@ pub fn Sketch.lowest_addresses(self) -> Map<Activation, Int> {
   }
 
   addresses
+}
+
+pub type ModeName = a | b | c
+pub data SwitchLine { function: Index, to: ModeName, guard: Guard }
+
+pub fn SwitchLine.text(self) -> Text { "switch f{@function} to {@to.name}{@guard.suffix}\n" }
+
+// A sketch with switches. It has few lines, since with many, everything runs in every mode anyway.
+pub type Switching {
+  storage: [(Bytes, Shift); function_count],
+  links: [Link; 8],
+  entries: [Entry; 4],
+  pub switches: [SwitchLine; 4],
+}
+
+pub fn Switching.sketch(self) -> Sketch {
+  Sketch {
+    memory_start: 0,
+    storage: @storage,
+    links: copy @links[..],
+    first_entry: @entries[0],
+    other_entries: copy @entries[1..],
+  }
+}
+
+// The modes that the function on top of the stack may switch to.
+fn targets(switches: [SwitchLine], mode: u8, stack: [Activation]) -> List<u8> {
+  top = stack.last() else return []
+  switches
+    .filter(switch => switch.function == top.function and switch.guard.modes.has(mode))
+    .map(switch => switch.to.name[0])
+}
+
+fn Guard.or_in(self, mode: u8) -> Guard {
+  modes = "abc".bytes.filter(other => other == mode or @modes.has(other))
+  Guard.all.first_where(guard => guard.modes.bytes == modes) else panic("each set has a guard")
+}
+
+// Edits the `in` lists as an engineer would have had to, until no switch calls for anything more.
+pub fn Sketch.edited_for(self, switches: [SwitchLine]) -> Sketch {
+  var edited = copy self
+  for from in "abc".bytes {
+    for stack in @stacks_in(from) {
+      for to in targets(switches, from, stack) { edited.allow(stack, from, to) }
+    }
+  }
+
+  if edited == self { edited } else { edited.edited_for(switches) }
+}
+
+// Adds a mode to the lines that can have built the stack.
+fn Sketch.allow(edit self, stack: [Activation], from: u8, to: u8) {
+  for at, upper in stack {
+    if at > 0 and stack[at - 1].priority == upper.priority {
+      caller = stack[at - 1].function
+      for edit link in @links {
+        is_this_call =
+          link.ends == (caller, upper.function) or link.ends == (upper.function, caller)
+        if is_this_call and link.guard.modes.has(from) { link.guard = link.guard.or_in(to) }
+      }
+    } else {
+      @first_entry.allow(upper, from, to)
+      for edit entry in @other_entries { entry.allow(upper, from, to) }
+    }
+  }
+}
+
+fn Entry.allow(edit self, activation: Activation, from: u8, to: u8) {
+  is_this_entry = @priority == activation.priority and @function == activation.function
+  if is_this_entry and @guard.modes.has(from) { @guard = @guard.or_in(to) }
+}
+
+// Every stack that the firmware can come to, by running its lines as they're written. It may make
+// a call, take an interrupt, return or switch, in any order and any number of times.
+pub fn Sketch.stacks_with(self, switches: [SwitchLine]) -> List<List<Activation>> {
+  var to_visit = "abc".bytes.map(mode => (mode, List<Activation>()))
+  var seen = Set<(u8, List<Activation>)>()
+  while to_visit.pop() is some((mode, stack)) {
+    if not seen.add((mode, stack)) { continue }
+    for next in @allowed_in(mode).on_top_of(stack) { to_visit.push((mode, stack + [next])) }
+    if not stack.is_empty() { to_visit.push((mode, stack[..stack.size - 1])) }
+    for to in targets(switches, mode, stack) { to_visit.push((to, stack)) }
+  }
+
+  seen.map(((_, stack)) => stack)
 }
