@@ -44,3 +44,22 @@ printf 'function a 0x4000000\nfunction b 0x4000000\ncall a -> b\nstart a\n' > hu
 "$PROGRAM" huge > out
 expect_text out 'Total: 134,217,728 bytes'
 expect_text out 'found every pattern intact'
+
+# Each of 20,000 switches brings the next within reach. The report is the one that editing the calls
+# by hand gives. The last switch lets in an interrupt, which finds them all in progress.
+chain_of_switches() {
+  awk -v by_hand="$1" 'BEGIN {
+    print "modes m0 m1 last\nfunction tester 7\ninterrupt tester priority 1 in last"
+    print "start f0" (by_hand ? "" : " in m0")
+    for (i = 0; i < 20000; i++) {
+      print "function f" i " 1"
+      if (i > 0) print "call f" i - 1 " -> f" i (by_hand ? "" : " in m" i % 2)
+      if (!by_hand) print "switch f" i " to m" (i + 1) % 2 " in m" i % 2
+    }
+    if (!by_hand) print "switch f19999 to last"
+  }'
+}
+chain_of_switches 0 | "$PROGRAM" > out
+chain_of_switches 1 | "$PROGRAM" > expected
+expect_text out 'Total: 20,007 bytes'
+cmp out expected
