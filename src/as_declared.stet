@@ -8,13 +8,13 @@ import ./layout { FrameId, Layout, lay_out }
 // A function that's running at a priority. Its id is its position among the declared functions.
 pub data Activation { priority: Int, function: FunctionId }
 
-spec fn can_begin(levels: [Level], mode: Mode, entry: Activation) -> Bool {
+pub spec fn can_begin(levels: [Level], mode: Mode, entry: Activation) -> Bool {
   any level in levels {
     level.priority == entry.priority and allows(level.entries, entry.function, mode)
   }
 }
 
-spec fn can_come_next(
+pub spec fn can_come_next(
   functions: [Function],
   levels: [Level],
   mode: Mode,
@@ -28,7 +28,12 @@ spec fn can_come_next(
 }
 
 // These can all be running at once in the mode, if they begin in this order.
-spec fn can_run(functions: [Function], levels: [Level], mode: Mode, stack: [Activation]) -> Bool {
+pub spec fn can_run(
+  functions: [Function],
+  levels: [Level],
+  mode: Mode,
+  stack: [Activation],
+) -> Bool {
   every at in 0..stack.size {
     if at == 0 {
       can_begin(levels, mode, stack[0])
@@ -39,7 +44,7 @@ spec fn can_run(functions: [Function], levels: [Level], mode: Mode, stack: [Acti
 }
 
 // The frame that the map lists under this priority and this function's name.
-spec fn frame_of(firmware: Firmware, running: Activation) -> FrameId {
+pub spec fn frame_of(firmware: Firmware, running: Activation) -> FrameId {
   FrameId {
     level: firmware.levels.find_where(level => level.priority == running.priority) else 0,
     function: firmware.new_ids.get(running.function) else 0,

@@ -2,7 +2,7 @@ import random
 import ./description
 import ./firmware { Firmware }
 import ./layout { FrameId, lay_out }
-import ./sketch { Activation, Switching, activation_of }
+import ./sketch { Switching, activation_of }
 
 const declarations = """
   modes x y z
@@ -93,20 +93,20 @@ test "switches add just the modes that the model adds by hand" (switching: Switc
 test "whatever runs has bytes of its own, however often the mode is switched" (
   switching: Switching,
 ) {
-  sketch = switching.sketch()
+  declared = switching.sketch()
   firmware = read_with_switches(switching, 0)
-  var addresses = Map<Activation, Int>()
+  var addresses = Map<sketch.Activation, Int>()
   for level, frames in lay_out(firmware).levels {
     for function, frame in frames {
       addresses[activation_of(firmware, FrameId { level, function })] = frame.highest.address
     }
   }
 
-  for stack in sketch.stacks_with(switching.switches) {
+  for stack in declared.stacks_with(switching.switches) {
     var used = Set<Int>()
     for activation in stack {
       expect addresses.has(activation)
-      for offset in 0..sketch.size(activation.function) {
+      for offset in 0..declared.size(activation.function) {
         expect used.add(addresses[activation] + offset)
       }
     }
