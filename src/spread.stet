@@ -80,7 +80,19 @@ pub fn spread_modes(
   take links: List<Link>,
   switches: [Switch],
 ) -> List<Link> {
+  require every link in links { link.callee < function_count }
   claim only_gain(old links, result)
+
+  // No link gains a mode that any graph which is ready for the switches can do without.
+  claim every other: CallGraph {
+    if has_shape(other, function_count, priorities)
+        and has_links(other, old links)
+        and is_ready_for(other, switches) {
+      has_links(other, result)
+    }
+  }
+
+  // The gains are enough to make a graph ready.
   claim every graph: CallGraph {
     if has_shape(graph, function_count, priorities)
         and has_links(graph, result)
@@ -101,9 +113,20 @@ pub fn spread_modes(
   }
 
   spec first = search
+  prove every other: CallGraph {
+    if has_shape(other, function_count, priorities)
+        and has_links(other, first.links)
+        and is_ready_for(other, switches) {
+      first.is_true_of(other)
+    }
+  } by {
+    switches_are_true(first.by_calls, other, switches)
+  }
+
   search.follow_queued()
   while not (search.by_calls.is_passed_on() and search.by_interrupts.is_passed_on()) {
     invariant search.is_on_track() and search.to_follow.is_empty() and advances(first, search)
+    invariant stays_true(first, search)
 
     search.tell_callees()
     search.tell_callers()
@@ -142,14 +165,17 @@ fn index_by(nodes: [Node], node_count: Size) -> List<List<Size>> {
 
 fn own_changes(switches: [Switch]) -> Changes {
   claim every switch in switches { result.has_switch(switch) }
+  claim result.is_among(switches)
 
   var changes = Changes {}
   for at, switch in switches {
     invariant every earlier in switches[..at] { changes.has_switch(earlier) }
+    invariant changes.is_among(switches)
 
     modes = switch.from.list()
     for done, from in modes {
       invariant every earlier in switches[..at] { changes.has_switch(earlier) }
+      invariant changes.is_among(switches)
       invariant every earlier in modes[..done] { changes.has(switch.function, earlier, switch.to) }
 
       changes.add(switch.function, from, BitSet.of([switch.to]))
@@ -185,13 +211,22 @@ fn entries_of(links: [Link], function_count: Size) -> List<(Size, Mode)> {
 // These two take the nodes in rounds, which lets each node pass on several gains at once.
 fn Search.tell_callees(edit self) {
   proved require @is_on_track(), @to_follow.is_empty()
-  claim @is_on_track() and @to_follow.is_empty() and advances(old self, self)
+  claim @is_on_track()
+    and @to_follow.is_empty()
+    and advances(old self, self)
+    and stays_true(old self, self)
 
   while not @by_interrupts.is_passed_on() {
-    invariant @is_on_track() and @to_follow.is_empty() and advances(old self, self)
+    invariant @is_on_track()
+      and @to_follow.is_empty()
+      and advances(old self, self)
+      and stays_true(old self, self)
 
     for (node, mode) in @by_interrupts.stale.keys() {
-      invariant @is_on_track() and @to_follow.is_empty() and advances(old self, self)
+      invariant @is_on_track()
+        and @to_follow.is_empty()
+        and advances(old self, self)
+        and stays_true(old self, self)
 
       queue(edit @to_follow, @links_from[node], mode)
       _ = @by_interrupts.stale.swap_remove((node, mode))
@@ -202,13 +237,22 @@ fn Search.tell_callees(edit self) {
 
 fn Search.tell_callers(edit self) {
   proved require @is_on_track(), @to_follow.is_empty()
-  claim @is_on_track() and @to_follow.is_empty() and advances(old self, self)
+  claim @is_on_track()
+    and @to_follow.is_empty()
+    and advances(old self, self)
+    and stays_true(old self, self)
 
   while not @by_calls.is_passed_on() {
-    invariant @is_on_track() and @to_follow.is_empty() and advances(old self, self)
+    invariant @is_on_track()
+      and @to_follow.is_empty()
+      and advances(old self, self)
+      and stays_true(old self, self)
 
     for (node, mode) in @by_calls.stale.keys() {
-      invariant @is_on_track() and @to_follow.is_empty() and advances(old self, self)
+      invariant @is_on_track()
+        and @to_follow.is_empty()
+        and advances(old self, self)
+        and stays_true(old self, self)
 
       queue(edit @to_follow, @links_to[node], mode)
       _ = @by_calls.stale.swap_remove((node, mode))
@@ -226,10 +270,13 @@ fn queue(edit to_follow: List<(Size, Mode)>, ids: [Size], mode: Mode) {
 
 fn Search.follow_queued(edit self) {
   proved require @is_on_track()
-  claim @is_on_track() and @to_follow.is_empty() and advances(old self, self)
+  claim @is_on_track()
+    and @to_follow.is_empty()
+    and advances(old self, self)
+    and stays_true(old self, self)
 
   while not @to_follow.is_empty() {
-    invariant @is_on_track() and advances(old self, self)
+    invariant @is_on_track() and advances(old self, self) and stays_true(old self, self)
 
     spec before = self
     (id, mode) = @to_follow.pop() else break
@@ -243,6 +290,7 @@ fn Search.follow_queued(edit self) {
 // the link every mode that a switch can lead to meanwhile.
 fn Search.follow(edit self, id: Size, mode: Mode) {
   claim advances(old self, self) and notes_gains(old self, self)
+  claim stays_true(old self, self)
   claim id < @links.size and @is_in_hand(id, mode)
 
   if not @links[id].modes.has(mode) { return }
@@ -251,10 +299,20 @@ fn Search.follow(edit self, id: Size, mode: Mode) {
   if caller >= @function_count { @enter(caller, callee, mode) }
   if not @by_interrupts.get(caller, mode).has(mode) { return }
 
+  spec entered = self
+  prove stays_true(old self, entered)
+  prove every graph: CallGraph {
+    if entered.is_true_of(graph) { obeys_rules(graph, caller, callee, mode) }
+  } by {
+    forced.rules_hold(graph, caller, callee, mode)
+  }
+
   @by_calls.pass_on(callee, caller, mode)
   @by_interrupts.pass_on(caller, callee, mode)
+  prove stays_true(entered, self)
   allow(edit @links[id].modes, @by_interrupts.get(caller, mode), id, edit @to_follow)
   allow(edit @links[id].modes, @by_calls.get(callee, mode), id, edit @to_follow)
+  prove stays_true(entered, self)
 }
 
 // The hardware runs in every mode, and what a handler switches to is found by every lower level.
@@ -263,14 +321,49 @@ fn Search.enter(edit self, hardware: Node, handler: Node, mode: Mode) {
   claim grows(old @by_interrupts, @by_interrupts)
     and marks_gains(old @by_interrupts, @by_interrupts)
   claim @has_entered(hardware, handler, mode, @priorities.size)
+  claim every graph: CallGraph {
+    if (old self).is_true_of(graph) and is_entry(graph, hardware, handler, mode) {
+      interrupts_are_true(@by_interrupts, graph)
+    }
+  }
+
+  prove every graph: CallGraph {
+    if is_entry(graph, hardware, handler, mode) { runs_carried(graph, hardware, mode, mode) }
+  } by {
+    forced.hardware_runs(graph, hardware, mode)
+  }
 
   @by_interrupts.add(hardware, mode, BitSet.of([mode]))
   for level, priority in @priorities {
     invariant grows(old @by_interrupts, @by_interrupts)
       and marks_gains(old @by_interrupts, @by_interrupts)
     invariant @has_entered(hardware, handler, mode, level)
+    invariant every graph: CallGraph {
+      if (old self).is_true_of(graph) and is_entry(graph, hardware, handler, mode) {
+        interrupts_are_true(@by_interrupts, graph)
+      }
+    }
 
     if priority < @priorities[hardware - @function_count] {
+      prove every graph: CallGraph {
+        every to: Mode {
+          if (old self).is_true_of(graph)
+              and is_entry(graph, hardware, handler, mode)
+              and @by_calls.has(handler, mode, to) {
+            runs_carried(graph, @function_count + level, mode, to)
+          }
+        }
+      } by {
+        forced.switch_reaches_lower_level(
+          graph,
+          hardware,
+          handler,
+          @function_count + level,
+          mode,
+          to,
+        )
+      }
+
       @by_interrupts.add(@function_count + level, mode, @by_calls.get(handler, mode))
     }
   }

@@ -1,10 +1,12 @@
-// Why the search misses nothing: each link is settled or is due to be followed again, and once
-// they're all settled, any stack that can be in progress at a switch is allowed in its new mode.
+// The search misses nothing: each link is settled or is due to be followed again, and once they're
+// all settled, any stack that can be in progress at a switch is allowed in its new mode. It makes
+// nothing up either: all that it finds is true of any graph that's ready for the switches.
 part of spread
 
 import ./as_declared { Activation, can_begin, can_come_next }
+import ./forced { carries_callers, obeys_rules, runs_carried }
 import ./guarantees
-import ./switches { Stack, calls_of, can_switch, is_linked, permits, runs }
+import ./switches { Stack, calls_of, can_switch, declares, is_linked, permits, runs }
 
 pub spec fn has_shape(graph: CallGraph, function_count: Size, priorities: [Int]) -> Bool {
   graph.functions.size == function_count
@@ -71,6 +73,41 @@ spec fn advances(before: Search, after: Search) -> Bool {
     and identical(after.links_to, before.links_to)
     and only_gain(before.links, after.links)
     and grows(before.by_calls, after.by_calls)
+}
+
+// All that the search has found is true of the graph.
+spec fn Search.is_true_of(self, graph: CallGraph) -> Bool {
+  has_shape(graph, @function_count, @priorities)
+    and has_links(graph, @links)
+    and every link in @links { link.callee < @function_count }
+    and calls_are_true(@by_calls, graph)
+    and interrupts_are_true(@by_interrupts, graph)
+}
+
+spec fn calls_are_true(by_calls: Changes, graph: CallGraph) -> Bool {
+  every function in 0..graph.functions.size {
+    every from: Mode {
+      every to: Mode {
+        if by_calls.has(function, from, to) { carries_callers(graph, function, from, to) }
+      }
+    }
+  }
+}
+
+spec fn interrupts_are_true(by_interrupts: Changes, graph: CallGraph) -> Bool {
+  every node: Node {
+    every from: Mode {
+      every to: Mode {
+        if by_interrupts.has(node, from, to) { runs_carried(graph, node, from, to) }
+      }
+    }
+  }
+}
+
+spec fn stays_true(before: Search, after: Search) -> Bool {
+  every graph: CallGraph {
+    if before.is_true_of(graph) { after.is_true_of(graph) }
+  }
 }
 
 // No work is dropped, and each gain has left some.
@@ -317,4 +354,24 @@ proof fn stack_is_running(
 
   if at > 0 { stack_is_running(search, graph, mode, stack, at - 1) }
   step_is_settled(search, graph, mode, mode, stack, at)
+}
+
+spec fn is_entry(graph: CallGraph, hardware: Node, handler: Node, mode: Mode) -> Bool {
+  handler < graph.functions.size <= hardware and permits(graph, hardware, handler, mode)
+}
+
+spec fn Changes.is_among(self, switches: [Switch]) -> Bool {
+  every function: Node {
+    every from: Mode {
+      every to: Mode {
+        if @has(function, from, to) { declares(switches, function, from, to) }
+      }
+    }
+  }
+}
+
+proof fn switches_are_true(by_calls: Changes, graph: CallGraph, switches: [Switch]) {
+  require by_calls.is_among(switches), is_ready_for(graph, switches)
+
+  claim calls_are_true(by_calls, graph)
 }

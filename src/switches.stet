@@ -20,8 +20,12 @@ pub spec fn runs(graph: CallGraph, mode: Mode, stack: [Activation]) -> Bool {
 
 // The function on top of the stack may make this change of mode.
 pub spec fn can_switch(switches: [Switch], stack: [Activation], from: Mode, to: Mode) -> Bool {
-  stack.last() is some(top) and any switch in switches {
-    switch.function == top.function and switch.from.has(from) and switch.to == to
+  stack.last() is some(top) and declares(switches, top.function, from, to)
+}
+
+pub spec fn declares(switches: [Switch], function: FunctionId, from: Mode, to: Mode) -> Bool {
+  any switch in switches {
+    switch.function == function and switch.from.has(from) and switch.to == to
   }
 }
 
@@ -62,19 +66,48 @@ pub spec fn is_widened(declared: CallGraph, widened: CallGraph) -> Bool {
     }
 }
 
+// The first graph has the second's functions and priorities, and allows all that the second does.
+pub spec fn includes(wide: CallGraph, narrow: CallGraph) -> Bool {
+  wide.functions.size == narrow.functions.size
+    and wide.levels.size == narrow.levels.size
+    and every at, level in narrow.levels { wide.levels[at].priority == level.priority }
+    and every caller: Node {
+      every call in calls_of(narrow, caller) {
+        every mode: Mode {
+          if call.modes.has(mode) { permits(wide, caller, call.callee, mode) }
+        }
+      }
+    }
+}
+
 pub fn widen(take graph: CallGraph, switches: [Switch]) -> CallGraph {
   claim is_widened(old graph, result)
   claim is_ready_for(result, switches)
+
+  // Nothing gains a mode unless the switches call for it: any other way to be ready has it too.
+  claim every other: CallGraph {
+    if includes(other, old graph) and is_ready_for(other, switches) { includes(other, result) }
+  }
 
   if switches.is_empty() { return graph }
 
   priorities = graph.levels.map(level => level.priority)
   declared = links_of(graph)
+  prove every other: CallGraph {
+    if includes(other, graph) {
+      spread.has_shape(other, graph.functions.size, priorities) and has_links(other, declared)
+    }
+  }
+
   links = spread.spread_modes(graph.functions.size, priorities, declared, switches)
   widened = with_modes_of(graph, links)
   prove spread.has_shape(widened, (old graph).functions.size, priorities)
   prove has_links(widened, links)
   prove has_only(widened, links)
+  prove every other: CallGraph {
+    if includes(other, old graph) and has_links(other, links) { includes(other, widened) }
+  }
+
   widened
 }
 
@@ -124,12 +157,19 @@ spec fn are_placed(graph: CallGraph, links: [Link]) -> Bool {
   }
 }
 
+// Each link has just the modes of the call at its position.
+spec fn are_declared(graph: CallGraph, links: [Link]) -> Bool {
+  every link in links {
+    calls_of(graph, link.caller).get(link.at) is some(call) and identical(call.modes, link.modes)
+  }
+}
+
 fn links_of(graph: CallGraph) -> List<Link> {
-  claim are_placed(graph, result) and has_only(graph, result)
+  claim are_placed(graph, result) and has_only(graph, result) and are_declared(graph, result)
 
   var links = List<Link>()
   for caller in 0..graph.functions.size + graph.levels.size {
-    invariant are_placed(graph, links)
+    invariant are_placed(graph, links) and are_declared(graph, links)
     invariant every earlier in 0..caller { are_linked(links, earlier, calls_of(graph, earlier)) }
 
     calls = if caller < graph.functions.size {
