@@ -93,7 +93,6 @@ proof fn call_on_top(
 
   top = Activation { priority, function: callee }
   longer = stack.frames + [top]
-  prove longer[stack.frames.size] == top
   prove every at in 0..stack.frames.size { longer[at] == stack.frames[at] }
 }
 
@@ -118,9 +117,6 @@ pub proof fn interrupts_reach_callee(
     }
   } by {
     call_on_top(graph, caller, callee, from, to, priority, stack)
-    longer = Stack { frames: stack.frames + [Activation { priority, function: callee }] }
-    prove runs(graph, to, longer.frames)
-    base_is_carried(graph, callee, from, to, priority, longer)
   }
 }
 
@@ -145,8 +141,6 @@ pub proof fn switch_reaches_call(
     }
   } by {
     call_on_top(graph, caller, callee, from, to, priority, stack)
-    longer = Stack { frames: stack.frames + [Activation { priority, function: callee }] }
-    prove runs(graph, to, longer.frames)
   }
 }
 
@@ -216,16 +210,7 @@ pub proof fn switch_reaches_lower_level(
     }
   } by {
     longer = Stack { frames: stack.frames + [entry] }
-    prove can_come_next(
-      graph.functions,
-      graph.levels,
-      from,
-      stack.frames[stack.frames.size - 1],
-      entry,
-    )
     prove runs(graph, from, longer.frames)
-    prove runs(graph, to, longer.frames)
-    prove every at in 0..stack.frames.size { longer.frames[at] == stack.frames[at] }
   }
 
   base_is_carried(graph, lower, from, to, priority, Stack { frames: [] })

@@ -119,14 +119,11 @@ pub fn spread_modes(
         and is_ready_for(other, switches) {
       first.is_true_of(other)
     }
-  } by {
-    switches_are_true(first.by_calls, other, switches)
   }
 
   search.follow_queued()
   while not (search.by_calls.is_passed_on() and search.by_interrupts.is_passed_on()) {
-    invariant search.is_on_track() and search.to_follow.is_empty() and advances(first, search)
-    invariant stays_true(first, search)
+    invariant search.has_caught_up_from(first)
 
     search.tell_callees()
     search.tell_callers()
@@ -152,14 +149,7 @@ fn index_by(nodes: [Node], node_count: Size) -> List<List<Size>> {
   claim every at, node in nodes { result.get(node) is some(found) and found.has(at) }
 
   var index = List.filled(node_count, List<Size>())
-  for at, node in nodes {
-    invariant every earlier in 0..at {
-      index.get(nodes[earlier]) is some(found) and found.has(earlier)
-    }
-
-    index[node].push(at)
-  }
-
+  for at, node in nodes { index[node].push(at) }
   index
 }
 
@@ -169,9 +159,6 @@ fn own_changes(switches: [Switch]) -> Changes {
 
   var changes = Changes {}
   for at, switch in switches {
-    invariant every earlier in switches[..at] { changes.has_switch(earlier) }
-    invariant changes.is_among(switches)
-
     modes = switch.from.list()
     for done, from in modes {
       invariant every earlier in switches[..at] { changes.has_switch(earlier) }
@@ -194,14 +181,6 @@ fn entries_of(links: [Link], function_count: Size) -> List<(Size, Mode)> {
 
   var entries = List<(Size, Mode)>()
   for id, link in links {
-    invariant every earlier in 0..id {
-      every mode: Mode {
-        if links[earlier].caller >= function_count and links[earlier].modes.has(mode) {
-          entries.has((earlier, mode))
-        }
-      }
-    }
-
     if link.caller >= function_count { entries.extend(link.modes.list().map(mode => (id, mode))) }
   }
 
@@ -211,22 +190,13 @@ fn entries_of(links: [Link], function_count: Size) -> List<(Size, Mode)> {
 // These two take the nodes in rounds, which lets each node pass on several gains at once.
 fn Search.tell_callees(edit self) {
   proved require @is_on_track(), @to_follow.is_empty()
-  claim @is_on_track()
-    and @to_follow.is_empty()
-    and advances(old self, self)
-    and stays_true(old self, self)
+  claim @has_caught_up_from(old self)
 
   while not @by_interrupts.is_passed_on() {
-    invariant @is_on_track()
-      and @to_follow.is_empty()
-      and advances(old self, self)
-      and stays_true(old self, self)
+    invariant @has_caught_up_from(old self)
 
     for (node, mode) in @by_interrupts.stale.keys() {
-      invariant @is_on_track()
-        and @to_follow.is_empty()
-        and advances(old self, self)
-        and stays_true(old self, self)
+      invariant @has_caught_up_from(old self)
 
       queue(edit @to_follow, @links_from[node], mode)
       _ = @by_interrupts.stale.swap_remove((node, mode))
@@ -237,23 +207,12 @@ fn Search.tell_callees(edit self) {
 
 fn Search.tell_callers(edit self) {
   proved require @is_on_track(), @to_follow.is_empty()
-  claim @is_on_track()
-    and @to_follow.is_empty()
-    and advances(old self, self)
-    and stays_true(old self, self)
+  claim @has_caught_up_from(old self)
 
   while not @by_calls.is_passed_on() {
-    invariant @is_on_track()
-      and @to_follow.is_empty()
-      and advances(old self, self)
-      and stays_true(old self, self)
+    invariant @has_caught_up_from(old self)
 
     for (node, mode) in @by_calls.stale.keys() {
-      invariant @is_on_track()
-        and @to_follow.is_empty()
-        and advances(old self, self)
-        and stays_true(old self, self)
-
       queue(edit @to_follow, @links_to[node], mode)
       _ = @by_calls.stale.swap_remove((node, mode))
       @follow_queued()
@@ -270,14 +229,9 @@ fn queue(edit to_follow: List<(Size, Mode)>, ids: [Size], mode: Mode) {
 
 fn Search.follow_queued(edit self) {
   proved require @is_on_track()
-  claim @is_on_track()
-    and @to_follow.is_empty()
-    and advances(old self, self)
-    and stays_true(old self, self)
+  claim @has_caught_up_from(old self)
 
   while not @to_follow.is_empty() {
-    invariant @is_on_track() and advances(old self, self) and stays_true(old self, self)
-
     spec before = self
     (id, mode) = @to_follow.pop() else break
     spec popped = self
@@ -300,7 +254,6 @@ fn Search.follow(edit self, id: Size, mode: Mode) {
   if not @by_interrupts.get(caller, mode).has(mode) { return }
 
   spec entered = self
-  prove stays_true(old self, entered)
   prove every graph: CallGraph {
     if entered.is_true_of(graph) { obeys_rules(graph, caller, callee, mode) }
   } by {
@@ -337,12 +290,6 @@ fn Search.enter(edit self, hardware: Node, handler: Node, mode: Mode) {
   for level, priority in @priorities {
     invariant grows(old @by_interrupts, @by_interrupts)
       and marks_gains(old @by_interrupts, @by_interrupts)
-    invariant @has_entered(hardware, handler, mode, level)
-    invariant every graph: CallGraph {
-      if (old self).is_true_of(graph) and is_entry(graph, hardware, handler, mode) {
-        interrupts_are_true(@by_interrupts, graph)
-      }
-    }
 
     if priority < @priorities[hardware - @function_count] {
       prove every graph: CallGraph {

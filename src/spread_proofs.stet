@@ -177,6 +177,10 @@ spec fn Search.is_on_track(self) -> Bool {
     }
 }
 
+spec fn Search.has_caught_up_from(self, before: Search) -> Bool {
+  @is_on_track() and @to_follow.is_empty() and advances(before, self) and stays_true(before, self)
+}
+
 spec fn Search.is_finished(self) -> Bool {
   every link in @links {
     every mode: Mode { @is_settled(link, mode) }
@@ -268,8 +272,6 @@ proof fn step_is_settled(
 
   caller = caller_at(graph, from, stack, at)
   callee = stack[at].function
-  prove at == 0 or can_come_next(graph.functions, graph.levels, from, stack[at - 1], stack[at])
-  prove guarantees.allows(calls_of(graph, caller), callee, from)
   prove is_linked(search.links, caller, callee, from)
 }
 
@@ -335,9 +337,7 @@ proof fn stack_carries_over(
   step_is_settled(search, graph, from, to, stack, count - 1)
   if count > 1 {
     stack_is_running(search, graph, from, stack, count - 2)
-    prove can_come_next(graph.functions, graph.levels, from, stack[count - 2], stack[count - 1])
     stack_carries_over(search, graph, from, to, stack, count - 1)
-    prove can_come_next(graph.functions, graph.levels, to, stack[count - 2], stack[count - 1])
   }
 }
 
@@ -368,10 +368,4 @@ spec fn Changes.is_among(self, switches: [Switch]) -> Bool {
       }
     }
   }
-}
-
-proof fn switches_are_true(by_calls: Changes, graph: CallGraph, switches: [Switch]) {
-  require by_calls.is_among(switches), is_ready_for(graph, switches)
-
-  claim calls_are_true(by_calls, graph)
 }

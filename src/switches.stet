@@ -92,23 +92,8 @@ pub fn widen(take graph: CallGraph, switches: [Switch]) -> CallGraph {
   if switches.is_empty() { return graph }
 
   priorities = graph.levels.map(level => level.priority)
-  declared = links_of(graph)
-  prove every other: CallGraph {
-    if includes(other, graph) {
-      spread.has_shape(other, graph.functions.size, priorities) and has_links(other, declared)
-    }
-  }
-
-  links = spread.spread_modes(graph.functions.size, priorities, declared, switches)
-  widened = with_modes_of(graph, links)
-  prove spread.has_shape(widened, (old graph).functions.size, priorities)
-  prove has_links(widened, links)
-  prove has_only(widened, links)
-  prove every other: CallGraph {
-    if includes(other, old graph) and has_links(other, links) { includes(other, widened) }
-  }
-
-  widened
+  links = spread.spread_modes(graph.functions.size, priorities, links_of(graph), switches)
+  with_modes_of(graph, links)
 }
 
 // A function's calls, or a level's entries.
@@ -169,7 +154,6 @@ fn links_of(graph: CallGraph) -> List<Link> {
 
   var links = List<Link>()
   for caller in 0..graph.functions.size + graph.levels.size {
-    invariant are_placed(graph, links) and are_declared(graph, links)
     invariant every earlier in 0..caller { are_linked(links, earlier, calls_of(graph, earlier)) }
 
     calls = if caller < graph.functions.size {

@@ -94,16 +94,7 @@ proof fn state_is_allowed(
 
   if now == 0 { return }
   state_is_allowed(declared, graph, switches, states, now - 1)
-  before = states[now - 1]
-  after = states[now]
-  widening_keeps_steps(declared, graph, after.mode)
-  if is_beginning(declared, before, after) {
-    prove runs(graph, after.mode, after.stack)
-  } else if is_return(before, after) {
-    prove runs(graph, after.mode, after.stack)
-  } else if can_switch(switches, before.stack, before.mode, after.mode) {
-    prove runs(graph, after.mode, Stack { frames: before.stack }.frames)
-  }
+  widening_keeps_steps(declared, graph, states[now].mode)
 }
 
 proof fn widening_keeps_steps(declared: CallGraph, graph: CallGraph, mode: Mode) {
