@@ -47,16 +47,36 @@ The lines can come in any order, and `#` begins a comment. Numbers are decimal, 
 | `call CALLER -> CALLEE... [in MODE...]` | Calls that a function may make. List those through pointers too. |
 | `start NAME [in MODE...]` | Code that runs outside any interrupt, at priority 0. |
 | `interrupt NAME priority NUMBER [in MODE...]` | An interrupt's handler, with a priority of 1 or more. |
+| `switch FUNCTION to MODE [in MODE...]` | The function may change the mode to MODE, from those after `in`, at any priority at which it runs. |
 
 A line without `in` applies in every mode. The layout is safe only if the firmware keeps to these:
 - Code is interrupted only by a **higher** number. Entries of the same priority, including several
-  `start` lines, run one at a time.
-- The mode changes only when every call and interrupt in progress is allowed in the new mode too.
+  `start` lines, run one at a time. **If your processor counts the other way, as a Cortex-M does,
+  turn its numbers round.** The direction decides what can be in progress at an interrupt or a
+  switch, so numbers that are just copied can give an unsafe map, with no warning.
+- A change of mode that has no `switch` line happens only when every call and interrupt in progress
+  is allowed in the new mode too. The command can't see a change that isn't declared.
 - Nothing in a frame is needed after its function returns.
 
 A function that several priorities reach gets a frame for each, and has to use the one for the
 priority that it's running at.
 
+### Switching the mode
+When a function can switch from mode A to mode B, every call and entry that can be in progress at
+that moment in A becomes allowed in B too. Those are the ones that lead to the function, and all that
+can run in A at a lower priority. Nothing else gains the mode. What has become allowed in B counts for
+the switches out of B, until nothing more changes.
+
+    call main -> control in driving
+    call control -> filter open_session in driving
+    interrupt tester priority 1 in diagnostics
+    switch open_session to diagnostics
+
+Here the calls of `control` and `open_session` gain diagnostics, so `tester` is placed above them. The
+call of `filter` doesn't. The report is the one that you'd get by adding those modes to the `in` lists
+yourself, so its map and its chain show them.
+
+## Exit codes
 | Exit code | Meaning |
 |-|-|
 | 0 | The layout was printed, and passed its check. |
@@ -71,8 +91,15 @@ priority that it's running at.
 The map is printed before it's checked, so use it only if the exit code is 0.
 
 ## What's proved
-The proofs begin with the functions, calls and entries that were read from the description, and end
-with the layout and the chain, before they're turned into text.
+The proofs begin with the functions, calls, entries and switches that were read from the description,
+and end with the layout and the chain, before they're turned into text.
+- **No sharing across switches.** Whatever comes to run has a frame, and two frames that are active
+  together never share a byte, after any number of declared calls, interrupts, returns and switches.
+  src/switching.stet says what the firmware may do.
+- **Switches add just what they call for.** They change nothing but the modes of calls and entries,
+  and take none away. Whatever can be in progress at a switch is then allowed in its new mode, and no
+  call or entry has gained a mode that this could do without (src/switches.stet). The points below are
+  about the description with those modes added.
 - **Nothing that was declared is lost.** Sorting and renumbering keep every function, size, alignment,
   call, entry, priority and mode, and add none (src/firmware.stet).
 - **Recursion.** Every cycle of calls is refused. Nothing else is refused as recursion, and the cycle
@@ -101,6 +128,8 @@ with the layout and the chain, before they're turned into text.
 ## What's only tested, or checked on each run
 - Reading the description is only tested, and a misread line would get past both the proofs and the
   simulation. Generated descriptions are read in shuffled order and compared with what was written.
+  Those with switches are compared with a slow model that edits the `in` lists by hand. Only that
+  test and an example say which line gains a mode, if two declare the same call or entry.
 - Printing the report is only tested. The map, the "Never called" line, the total and the chain are
   compared with a slow model that lists every possible stack of small generated firmware. The Overlay
   column and the messages have only examples.
@@ -110,7 +139,12 @@ with the layout and the chain, before they're turned into text.
   proofs that rule those out. On generated firmware, the simulation is tested to catch an overlap with
   a caller, or with the highest frame that's interrupted, and to pass one between frames that are never
   active together. On three small firmwares, an overlap is planted between every pair of frames.
+- The simulation runs the calls with the modes that the switches added, and doesn't work those out
+  for itself. So it's the proofs, and not "Checked", that show that none is missing.
 - That the simulated calls write the last byte of the total is checked on each run.
 - It's tested, and not proved, that the command finishes, doesn't crash, and prints a map whenever a
   good description's frames fit. 5,000 functions with 16 priorities take about 0.1 s, and 100,000 with
   a million calls and 8 priorities about 4 s. The simulation needs as much memory as the total.
+  Switches can let much more run in each mode, which takes longer. With 4 modes and 20 switches,
+  5,000 functions with 50,000 calls take about 0.5 s, and 100,000 with a million calls about 20 s.
+  With 64 modes that all switch to each other, the 5,000 take about 10 s.

@@ -17,6 +17,10 @@ call main -> self_test in diagnostics
 call control -> filter
 call self_test -> checksum
 
+# Only main is in progress at these switches, so control and self_test can still share bytes.
+switch main to diagnostics in driving
+switch main to driving
+
 interrupt tester_request priority 1 in diagnostics
 call tester_request -> checksum
 
