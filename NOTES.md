@@ -15,6 +15,11 @@ None.
 7. No call or entry gains a mode unless a switch calls for it. When a function can switch from mode A
    to mode B, just the calls and entries that can be in progress then gain B: those that lead to it in
    A, and all that can run in A at a lower priority. What has gained B counts for the switches out of B.
+8. With `--emit`, every frame that has bytes has a symbol, and every address that a symbol or a
+   selector gives is the map's for that function and priority.
+9. No symbol is defined twice, or stands for two functions.
+10. Symbols are printed only for a layout that fits and has passed its check. With `--emit`, nothing
+    goes to standard output before that.
 
 ## Other rules
 - A description with `switch` lines gets the report and exit code that it would get without them, if
@@ -37,11 +42,15 @@ None.
 - A frame of 0 bytes isn't aligned, and neither moves another frame nor counts toward the total. The
   map lists it at the end of the highest frame that can be active beneath it.
 - Alignment applies to the address itself, and padding counts toward the total.
-- If the frames don't fit, the chain is printed, but no map.
+- If the frames don't fit, the chain is printed, but no map. With `--emit`, the same text goes to
+  standard error, with the blank line that ends it.
+- Two functions with the same NAME are refused last, so any other failure is reported in its place.
+  The message names one pair, in ASCII order.
+- If `--emit` or `--prefix` is given twice, the last one counts.
 - A description without a `start` or an `interrupt` is refused. So is a name that's declared twice or
   never. Only the first mistake that's found is reported.
 - If a description has several cycles, just one is named, which may not be the shortest.
 - A line ends with LF, CR LF or just CR.
 - A name has ASCII letters, digits and `_ . : $`, and can't be `in`.
 - Addresses have at most 32 bits.
-- The same description always gives the same report.
+- The same description always gives the same report, and the same symbols.
