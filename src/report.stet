@@ -129,4 +129,4 @@ fn mode_names(firmware: Firmware, modes: BitSet) -> Text {
   modes.list().map(mode => firmware.modes[mode]).join(" ")
 }
 
-fn hex(address: Int) -> Text { "0x{address.hex(4)}" }
+pub fn hex(address: Int) -> Text { "0x{address.hex(4)}" }
