@@ -1,10 +1,11 @@
-// overlay [FILE]
+// overlay [--emit header|linker] [FILE]
 //
 // Reads a description of a controller's firmware, and gives its functions' frames fixed addresses.
 import cli
 import io
 import system
 import ./description
+import ./emit { Form }
 import ./firmware { Firmware }
 import ./layout { Layout }
 import ./report
@@ -22,9 +23,10 @@ import ./simulation
 //   switch FUNCTION to MODE [in MODE...]
 data Options {
   file: cli.FileOrDash?,  // the description, which is otherwise read from standard input
+  emit: Form?,            // print symbols for the firmware's build, in place of the report
 }
 
-Options is cli.Cli { file as "FILE" }
+Options is cli.Cli { file as "FILE", emit as "--emit" }
 
 table Fault    | exit_code: u8 {
   refused      | 1
@@ -49,7 +51,11 @@ fn print(text: Str) {
 fn run(options: Options) {
   input = read_input(options.file) catch e { fail Failure { fault: :read_failed, message: "{e}" } }
   firmware = description.read(input) catch e { fail Failure { fault: :refused, message: "{e}" } }
-  print_and_check(firmware, layout.lay_out(firmware))
+  placed = layout.lay_out(firmware)
+  match options.emit {
+    none => print_and_check(firmware, placed)
+    some(form) => check_and_emit(firmware, placed, form)
+  }
 }
 
 fn print_and_check(firmware: Firmware, placed: Layout) {
@@ -60,18 +66,41 @@ fn print_and_check(firmware: Firmware, placed: Layout) {
   }
 
   print(report.memory_map(firmware, placed) + chain)
-  call_count = simulation.run(firmware, placed, placed.total(firmware)) catch e {
+  call_count = check(firmware, placed)
+  print("Checked: {call_count.with_noun("simulated call")} found every pattern intact\n")
+}
+
+// A build takes whatever is on standard output, so nothing goes there until nothing else can fail.
+fn check_and_emit(firmware: Firmware, placed: Layout, form: Form) {
+  if not placed.fits(firmware) {
+    io.print_error(report.longest_chain(firmware, placed).trim_suffix("\n"))
+    fail Failure { fault: :refused, message: report.shortage(firmware, placed) }
+  }
+
+  _ = check(firmware, placed)
+  symbols = emit.text(firmware, placed, form) catch e {
+    fail Failure { fault: :refused, message: "{e}" }
+  }
+
+  print(symbols)
+}
+
+// Returns the number of simulated calls.
+fn check(firmware: Firmware, placed: Layout) -> Int {
+  simulation.run(firmware, placed, placed.total(firmware)) catch e {
     fail Failure {
       fault: :check_failed,
       message: "don't use this layout, as its check failed: {e}",
     }
   }
-
-  print("Checked: {call_count.with_noun("simulated call")} found every pattern intact\n")
 }
 
 fn report_failure(failure: Failure) -> u8 {
   io.report(failure.fault.exit_code, "overlay: {system.unquoted_line(failure.message)}")
+}
+
+spec fn is_emitting() -> Bool {
+  any cli.read<Options>(_, _, _, _, _) returned options { options.emit is not none }
 }
 
 fn main() -> u8 {
@@ -88,12 +117,32 @@ fn main() -> u8 {
     } and placed.fits(firmware)
   }
 
-  // It's also the one that's checked, against its own total.
+  // It's also the one that's checked, against its own total. With --emit, there's no map.
   claim before simulation.run(firmware, placed, total) {
-    any report.memory_map(shown_firmware, shown) returned _ {
+    (is_emitting() or any report.memory_map(shown_firmware, shown) returned _ {
       identical(shown_firmware, firmware) and identical(shown, placed)
-    } and total == placed.total(firmware)
+    }) and total == placed.total(firmware)
   }
+
+  // Symbols are made only of the layout that the proofs are about, if it fits and has been checked.
+  claim before emit.text(firmware, placed, _) {
+    any layout.lay_out(given) returned laid_out {
+      identical(given, firmware) and identical(laid_out, placed)
+    }
+      and placed.fits(firmware)
+      and any simulation.run(checked_firmware, checked, _) returned _ {
+        identical(checked_firmware, firmware) and identical(checked, placed)
+      }
+  }
+
+  // With --emit, nothing but those symbols goes to standard output, and success means that they
+  // did.
+  claim before print(printed) {
+    not is_emitting() or any emit.text returned symbols { symbols == printed }
+  }
+
+  claim result != 0 or not is_emitting() or print returned _
+  claim never uses Stdout except [print, cli.read, cli.report]
 
   options = cli.read<Options>("overlay") catch e { return cli.report(e) }
   run(options) catch failure { return report_failure(failure) }

@@ -1,5 +1,5 @@
 // These tests run the real main on a simulated machine.
-import server/scenarios { CommandResult, run_command, start_command }
+import server/scenarios { CommandResult, run_command, start_command, write_file }
 
 const brakes: [u8] = embed "../examples/brakes.txt"
 const brakes_report: [u8] = embed "../examples/brakes.out"
@@ -74,13 +74,21 @@ test "the frames may fill the memory, but not pass its last byte" with scenarios
 
 // No input leads to a wrong layout, so this stands in for main with one that has been damaged.
 fn main_with_overlap() -> u8 {
-  firmware = description.read("function a 4\nfunction b 4\nstart a\ncall a -> b") catch e {
-    panic("{e}")
-  }
+  with_overlap("function a 4\nfunction b 4\nstart a\ncall a -> b", print_and_check)
+}
 
+// Its names clash too, but that only counts for a description that would otherwise pass.
+fn emit_with_overlap() -> u8 {
+  with_overlap("function a.b 4\nfunction a_b 4\nstart a.b\ncall a.b -> a_b", (firmware, placed) => {
+    check_and_emit(firmware, placed, :header)
+  })
+}
+
+fn with_overlap(input: Str, finish: fn(Firmware, Layout) fails Failure) -> u8 {
+  firmware = description.read(input) catch e { panic("{e}") }
   var placed = layout.lay_out(firmware)
   placed.levels[0][1].highest.address = 3
-  print_and_check(firmware, placed) catch failure { return report_failure(failure) }
+  finish(firmware, placed) catch failure { return report_failure(failure) }
   0
 }
 
@@ -97,7 +105,15 @@ test "a layout that fails its check ends the tool with 4, and isn't called check
 
 test "a wrong command line ends the tool with 2" with scenarios {
   with_tool(() => {
-    result = run_command(each("--map brakes.txt", "brakes.txt brakes.txt"))
+    result = run_command(
+      each(
+        "--map brakes.txt",
+        "brakes.txt brakes.txt",
+        "--emit map brakes.txt",
+        "--emit brakes.txt",
+        "--emit",
+      )
+    )
     expect result.exit_code == 2 and result.stdout == "" and result.stderr.starts_with("overlay: ")
   })
 }
@@ -345,5 +361,153 @@ test "a switch with a mistake is refused" with scenarios {
     input = "modes driving diagnostics\nfunction main 8\nstart main\n{line}\n"
     expect run_command("", input: input)
       == CommandResult { exit_code: 1, stderr: "overlay: line 4: {reason}\n" }
+  })
+}
+
+test "a header has each function's symbols and selector" with scenarios {
+  with_tool(() => {
+    input = """
+      memory 0x2000 0x207f
+      modes driving diagnostics
+      function main 8
+      function control 24 align 4
+      function filter 16 align 4
+      function self_test 40
+      function wheel_pulse 12 align 2
+      function old.logger 32
+      call main -> control in driving
+      call main -> self_test in diagnostics
+      call control -> filter
+      call wheel_pulse -> filter
+      start main
+      interrupt wheel_pulse priority 2 in driving
+      """
+
+    stdout = """
+      /* Made by overlay. Do not edit. */
+      #ifndef OVL_H
+      #define OVL_H
+      #define OVL_START 0x2000
+      #define OVL_TOTAL 76
+      #define OVL_SIZE_control 24
+      #define OVL_ALIGN_control 4
+      #define OVL_P0_control 0x2008
+      #define OVL_AT_control 0x2008
+      #define OVL_FOR_control(p) ((p) == 0 ? 0x2008 : OVL_NO_FRAME)
+      #define OVL_SIZE_filter 16
+      #define OVL_ALIGN_filter 4
+      #define OVL_P0_filter 0x2020
+      #define OVL_P2_filter 0x203c
+      #define OVL_FOR_filter(p) ((p) == 0 ? 0x2020 : (p) == 2 ? 0x203c : OVL_NO_FRAME)
+      #define OVL_SIZE_main 8
+      #define OVL_ALIGN_main 1
+      #define OVL_P0_main 0x2000
+      #define OVL_AT_main 0x2000
+      #define OVL_FOR_main(p) ((p) == 0 ? 0x2000 : OVL_NO_FRAME)
+      /* old.logger is never called, so it has no frame */
+      #define OVL_SIZE_self_test 40
+      #define OVL_ALIGN_self_test 1
+      #define OVL_P0_self_test 0x2008
+      #define OVL_AT_self_test 0x2008
+      #define OVL_FOR_self_test(p) ((p) == 0 ? 0x2008 : OVL_NO_FRAME)
+      #define OVL_SIZE_wheel_pulse 12
+      #define OVL_ALIGN_wheel_pulse 2
+      #define OVL_P2_wheel_pulse 0x2030
+      #define OVL_AT_wheel_pulse 0x2030
+      #define OVL_FOR_wheel_pulse(p) ((p) == 2 ? 0x2030 : OVL_NO_FRAME)
+      #endif
+
+      """
+
+    write_file("brakes.txt", input)
+    expect run_command("--emit header brakes.txt") == CommandResult { stdout }
+  })
+}
+
+test "firmware without any storage still gets a start and a total" with scenarios {
+  with_tool(() => {
+    stdout = """
+      /* Made by overlay. Do not edit. */
+      OVL_START = 0x0000;
+      OVL_TOTAL = 0;
+      OVL_SIZE_idle = 0;
+
+      """
+
+    expect run_command("--emit linker", input: "function idle 0\nstart idle\n")
+      == CommandResult { stdout }
+  })
+}
+
+test "two functions with one name in symbols are refused only with --emit" with scenarios {
+  with_tool(() => {
+    input = "function can_init 8\nfunction can.init 4\nstart can_init\n"
+    stderr = "overlay: functions `can.init` and `can_init` would both be `can_init` in symbols: "
+      + "rename one of them\n"
+    expect run_command(each("--emit header", "--emit linker"), input: input)
+      == CommandResult { exit_code: 1, stderr }
+
+    stdout = """
+      Memory map
+       First    Last  Bytes  Overlay                           Priority  Function  Modes
+      0x0000  0x0007      8  ################################         0  can_init  (all)
+      Never called, so no frame: can.init
+
+      Total: 8 bytes, from 0x0000 to 0x0007
+
+      Chain that sets the total
+      Padding  Bytes  Sum  Step
+            0      8    8  start can_init
+
+      Checked: 738 simulated calls found every pattern intact
+
+      """
+
+    expect run_command("", input: input) == CommandResult { stdout }
+  })
+}
+
+test "with --emit, the chain that doesn't fit goes to standard error, even if names clash"
+    with scenarios {
+  with_tool(() => {
+    input = """
+      memory 0x2000 0x200f
+      function main 8
+      function tick 9
+      start main
+      interrupt tick priority 1
+
+      """
+
+    stderr = """
+      Chain that sets the total
+      Padding  Bytes  Sum  Step
+            0      8    8  start main
+            0      9   17  interrupt tick priority 1
+
+      overlay: the frames need 17 bytes, but the memory has only 16
+
+      """
+
+    clash = each("", "function a.b 1\nfunction a_b 1")
+    expect run_command("--emit linker", input: input + clash)
+      == CommandResult { exit_code: 1, stderr }
+  })
+}
+
+test "mistakes and recursion are refused in the same words with --emit" with scenarios {
+  with_tool(() => {
+    input = "function a.b 1\nfunction a_b 1\n" + each("", "start c", "start a_b\ncall a_b -> a_b")
+    result = run_command("--emit header", input: input)
+    expect result.exit_code == 1 and result.stdout == ""
+    expect result == run_command("", input: input)
+  })
+}
+
+test "a layout that fails its check gives no symbols" with scenarios {
+  scenarios.run(emit_with_overlap, autostart: false, () => {
+    stderr = "overlay: don't use this layout, as its check failed: "
+      + "a.b at priority 0 had its byte at 0x0003 overwritten\n"
+    expect run_command("") == CommandResult { exit_code: 4, stderr }
   })
 }
