@@ -6,10 +6,20 @@ import ./symbols { Location, Symbol }
 
 pub type Form = header | linker
 
-const prefix = "OVL"
+// The word that begins every symbol.
+pub type Prefix = Text
+  where is_prefix(it), "has to be an ASCII letter, and then letters, digits or _"
+
+pub const default_prefix: Prefix = "OVL"
+
+fn is_prefix(word: Str) -> Bool {
+  word.size > 0
+    and word[0].is_letter()
+    and word.bytes.all(c => c.is_letter() or c.is_digit() or c == '_')
+}
 
 // Fails if two functions' symbols would have the same name.
-pub fn text(firmware: Firmware, layout: Layout, form: Form) -> Text {
+pub fn text(firmware: Firmware, layout: Layout, form: Form, prefix: Prefix) -> Text {
   var lines = definition(form, "{prefix}_START", hex(firmware.memory.start))
   lines.add(definition(form, "{prefix}_TOTAL", "{layout.total(firmware)}"))
   for group in symbols.by_function(firmware, layout) {
@@ -18,7 +28,7 @@ pub fn text(firmware: Firmware, layout: Layout, form: Form) -> Text {
       lines.add("/* {declared} is never called, so it has no frame */\n")
     }
 
-    for symbol in group.symbols { lines.add(symbol_line(form, symbol, group.name)) }
+    for symbol in group.symbols { lines.add(symbol_line(form, prefix, symbol, group.name)) }
   }
 
   "/* Made by overlay. Do not edit. */\n" + match form {
@@ -27,17 +37,17 @@ pub fn text(firmware: Firmware, layout: Layout, form: Form) -> Text {
   }
 }
 
-fn symbol_line(form: Form, symbol: Symbol, name: Str) -> Text {
-  defined = identifier(symbol, name)
+fn symbol_line(form: Form, prefix: Str, symbol: Symbol, name: Str) -> Text {
+  defined = identifier(prefix, symbol, name)
   match symbol {
     :size(bytes) | :alignment(bytes) => definition(form, defined, "{bytes}")
     :frame(location) | :only_frame(location) => definition(form, defined, hex(location.address))
     :selector(_) if form is :linker => ""
-    :selector(locations) => definition(form, "{defined}(p)", selection(locations))
+    :selector(locations) => definition(form, "{defined}(p)", selection(prefix, locations))
   }
 }
 
-fn identifier(symbol: Symbol, name: Str) -> Text { "{prefix}_{tag(symbol)}_{name}" }
+fn identifier(prefix: Str, symbol: Symbol, name: Str) -> Text { "{prefix}_{tag(symbol)}_{name}" }
 
 // No tag has an underscore, so no function's name can make one symbol look like another.
 fn tag(symbol: Symbol) -> Text {
@@ -50,7 +60,7 @@ fn tag(symbol: Symbol) -> Text {
   }
 }
 
-fn selection(locations: [Location]) -> Text {
+fn selection(prefix: Str, locations: [Location]) -> Text {
   tests = locations.map(location => "(p) == {location.priority} ? {hex(location.address)} : ")
   "({tests.join("")}{prefix}_NO_FRAME)"
 }

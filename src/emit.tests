@@ -2,9 +2,9 @@ import ./description
 import ./layout { lay_out }
 import ./sketch { Activation, Sketch, Switching }
 
-fn emitted(input: Str, form: Form) -> Text {
+fn emitted(input: Str, form: Form, prefix: Prefix = default_prefix) -> Text {
   firmware = description.read(input)
-  text(firmware, lay_out(firmware), form)
+  text(firmware, lay_out(firmware), form, prefix)
 }
 
 test "the largest addresses and priorities are written in full, and numbers have no commas" {
@@ -51,6 +51,15 @@ test "with switches, the symbols are those of the model that's edited by hand" (
   declared = switching.sketch()
   input = declared.text() + switching.switches.map(switch => switch.text()).join("")
   expect emitted(input, form) == expected_text(declared.edited_for(switching.switches), form)
+}
+
+test "a prefix replaces every OVL that the command adds" (sketch: Sketch, form: Form) {
+  expect emitted(sketch.text(), form, "c_2") == expected_text(sketch, form).replace("OVL", "c_2")
+}
+
+test "a prefix leaves an OVL in a function's name alone" {
+  expect emitted("function OVL_a 0\nfunction OVL_b 1\nstart OVL_a", :linker, "x").lines()[3..]
+    == ["x_SIZE_OVL_a = 0;", "/* OVL_b is never called, so it has no frame */"]
 }
 
 // The model writes a header, and gets the linker's form by rewriting that.

@@ -1,11 +1,11 @@
-// overlay [--emit header|linker] [FILE]
+// overlay [--emit header|linker] [--prefix WORD] [FILE]
 //
 // Reads a description of a controller's firmware, and gives its functions' frames fixed addresses.
 import cli
 import io
 import system
 import ./description
-import ./emit { Form }
+import ./emit { Form, Prefix }
 import ./firmware { Firmware }
 import ./layout { Layout }
 import ./report
@@ -24,9 +24,12 @@ import ./simulation
 data Options {
   file: cli.FileOrDash?,  // the description, which is otherwise read from standard input
   emit: Form?,            // print symbols for the firmware's build, in place of the report
-}
+  prefix: Prefix?,        // begin every symbol with WORD, in place of OVL
+} where prefix is none or emit is not none, "--prefix needs --emit"
 
-Options is cli.Cli { file as "FILE", emit as "--emit" }
+Options is cli.Cli {
+  file as "FILE", emit as "--emit FORM", prefix as "--prefix WORD"
+}
 
 table Fault    | exit_code: u8 {
   refused      | 1
@@ -54,7 +57,7 @@ fn run(options: Options) {
   placed = layout.lay_out(firmware)
   match options.emit {
     none => print_and_check(firmware, placed)
-    some(form) => check_and_emit(firmware, placed, form)
+    some(form) => check_and_emit(firmware, placed, form, options.prefix else emit.default_prefix)
   }
 }
 
@@ -71,14 +74,14 @@ fn print_and_check(firmware: Firmware, placed: Layout) {
 }
 
 // A build takes whatever is on standard output, so nothing goes there until nothing else can fail.
-fn check_and_emit(firmware: Firmware, placed: Layout, form: Form) {
+fn check_and_emit(firmware: Firmware, placed: Layout, form: Form, prefix: Prefix) {
   if not placed.fits(firmware) {
     io.print_error(report.longest_chain(firmware, placed).trim_suffix("\n"))
     fail Failure { fault: :refused, message: report.shortage(firmware, placed) }
   }
 
   _ = check(firmware, placed)
-  symbols = emit.text(firmware, placed, form) catch e {
+  symbols = emit.text(firmware, placed, form, prefix) catch e {
     fail Failure { fault: :refused, message: "{e}" }
   }
 
@@ -125,7 +128,7 @@ fn main() -> u8 {
   }
 
   // Symbols are made only of the layout that the proofs are about, if it fits and has been checked.
-  claim before emit.text(firmware, placed, _) {
+  claim before emit.text(firmware, placed, _, _) {
     any layout.lay_out(given) returned laid_out {
       identical(given, firmware) and identical(laid_out, placed)
     }

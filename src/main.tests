@@ -80,7 +80,7 @@ fn main_with_overlap() -> u8 {
 // Its names clash too, but that only counts for a description that would otherwise pass.
 fn emit_with_overlap() -> u8 {
   with_overlap("function a.b 4\nfunction a_b 4\nstart a.b\ncall a.b -> a_b", (firmware, placed) => {
-    check_and_emit(firmware, placed, :header)
+    check_and_emit(firmware, placed, :header, "OVL")
   })
 }
 
@@ -509,5 +509,116 @@ test "a layout that fails its check gives no symbols" with scenarios {
     stderr = "overlay: don't use this layout, as its check failed: "
       + "a.b at priority 0 had its byte at 0x0003 overwritten\n"
     expect run_command("") == CommandResult { exit_code: 4, stderr }
+  })
+}
+
+test "the linker's symbols take a prefix, and are sorted by name and then by priority"
+    with scenarios {
+  with_tool(() => {
+    input = """
+      memory 0x20000001 0x2000ffff
+      function can.c:rx 1200 align 4
+      function canTx 3
+      function Crc::add 6 align 2
+      function tick$1 5
+      call can.c:rx -> Crc::add
+      call canTx -> Crc::add
+      call tick$1 -> Crc::add
+      start can.c:rx
+      interrupt canTx priority 10
+      interrupt tick$1 priority 2
+      """
+
+    stdout = """
+      /* Made by overlay. Do not edit. */
+      Core_1_START = 0x20000001;
+      Core_1_TOTAL = 1231;
+      Core_1_SIZE_Crc__add = 6;
+      Core_1_ALIGN_Crc__add = 2;
+      Core_1_P0_Crc__add = 0x200004b4;
+      Core_1_P2_Crc__add = 0x200004c0;
+      Core_1_P10_Crc__add = 0x200004ca;
+      Core_1_SIZE_canTx = 3;
+      Core_1_ALIGN_canTx = 1;
+      Core_1_P10_canTx = 0x200004c6;
+      Core_1_AT_canTx = 0x200004c6;
+      Core_1_SIZE_can_c_rx = 1200;
+      Core_1_ALIGN_can_c_rx = 4;
+      Core_1_P0_can_c_rx = 0x20000004;
+      Core_1_AT_can_c_rx = 0x20000004;
+      Core_1_SIZE_tick_1 = 5;
+      Core_1_ALIGN_tick_1 = 1;
+      Core_1_P2_tick_1 = 0x200004ba;
+      Core_1_AT_tick_1 = 0x200004ba;
+
+      """
+
+    expect run_command("--emit linker --prefix Core_1", input: input) == CommandResult { stdout }
+  })
+}
+
+test "a header takes a prefix, and has the layout that switches call for" with scenarios {
+  with_tool(() => {
+    input = """
+      memory 0x100 0x1ff
+      modes driving diagnostics flashing
+      function main 4
+      function open_session 0 align 8
+      function log_entry 2
+      function poll 6
+      function stub 0
+      call main -> open_session in driving
+      call open_session -> log_entry in diagnostics
+      start main
+      interrupt poll priority 1 in driving
+      interrupt poll priority 3 in flashing
+      switch open_session to diagnostics
+      """
+
+    stdout = """
+      /* Made by overlay. Do not edit. */
+      #ifndef BOOT_H
+      #define BOOT_H
+      #define BOOT_START 0x0100
+      #define BOOT_TOTAL 10
+      #define BOOT_SIZE_log_entry 2
+      #define BOOT_ALIGN_log_entry 1
+      #define BOOT_P0_log_entry 0x0104
+      #define BOOT_AT_log_entry 0x0104
+      #define BOOT_FOR_log_entry(p) ((p) == 0 ? 0x0104 : BOOT_NO_FRAME)
+      #define BOOT_SIZE_main 4
+      #define BOOT_ALIGN_main 1
+      #define BOOT_P0_main 0x0100
+      #define BOOT_AT_main 0x0100
+      #define BOOT_FOR_main(p) ((p) == 0 ? 0x0100 : BOOT_NO_FRAME)
+      #define BOOT_SIZE_open_session 0
+      #define BOOT_SIZE_poll 6
+      #define BOOT_ALIGN_poll 1
+      #define BOOT_P1_poll 0x0104
+      #define BOOT_P3_poll 0x0104
+      #define BOOT_FOR_poll(p) ((p) == 1 ? 0x0104 : (p) == 3 ? 0x0104 : BOOT_NO_FRAME)
+      /* stub is never called, so it has no frame */
+      #endif
+
+      """
+
+    expect run_command("--prefix BOOT --emit header", input: input) == CommandResult { stdout }
+  })
+}
+
+test "a prefix is an ASCII letter, and then letters, digits or underscores" with scenarios {
+  with_tool(() => {
+    option = "--prefix" + each(" 2nd", "=", " _a", " a.b", " a-b", " a$", " é", " aé")
+    stderr = "overlay: --prefix: has to be an ASCII letter, and then letters, digits or _ "
+      + "(see --help)\n"
+    expect run_command("--emit header {option}", input: "function idle 0\nstart idle\n")
+      == CommandResult { exit_code: 2, stderr }
+  })
+}
+
+test "even the usual prefix needs --emit" with scenarios {
+  with_tool(() => {
+    expect run_command("--prefix OVL brakes.txt")
+      == CommandResult { exit_code: 2, stderr: "overlay: --prefix needs --emit (see --help)\n" }
   })
 }

@@ -37,3 +37,6 @@ expect_text err 'no such file or folder'
 expect_exit 0 "$PROGRAM" --help
 expect_text out usage
 expect_text out 'switch FUNCTION to MODE [in MODE...]'
+expect_text out '--emit FORM'
+expect_text out 'header, linker'
+expect_text out '--prefix WORD'
