@@ -27,6 +27,12 @@ expect_text out 'Never called, so no frame: b0'
 expect_text out 'found every pattern intact'
 [ "$(grep -c '^ *0x' out)" = $((4 * 39999)) ]
 
+# Its frames' symbols are just the rows of its map, and no symbol is defined twice.
+awk '/^ *0x/ { print "OVL_P" $5 "_" $6 " = " $1 ";" }' out | sort > expected
+"$PROGRAM" --emit linker ladder > out
+grep '^OVL_P' out | sort | cmp - expected
+[ -z "$(cut -d ' ' -f 1 out | grep '^OVL' | sort | uniq -d)" ]
+
 # A cycle is named in full, however long it is.
 awk 'BEGIN {
   for (i = 0; i < 100000; i++) print "function f" i " 1\ncall f" i " -> f" (i + 1) % 100000

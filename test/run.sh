@@ -25,7 +25,17 @@ expect_text out 'Total: 12 bytes, from 0x0000 to 0x000b'
 if [ -w /dev/full ]; then
   expect_exit 3 sh -c '"$PROGRAM" in > /dev/full'
   expect_text err 'the output is incomplete'
+  expect_exit 3 sh -c '"$PROGRAM" --emit header in > /dev/full'
+  expect_text err 'the output is incomplete'
 fi
+
+# The chain and the message are written in different ways, but have to come out in order.
+{ cat in; echo 'memory 0 10'; } > small
+expect_exit 1 "$PROGRAM" small
+cat out err > expected
+expect_exit 1 "$PROGRAM" --emit linker small
+[ ! -s out ]
+cmp err expected
 
 echo 'call step -> main' >> in
 expect_exit 1 "$PROGRAM" in
