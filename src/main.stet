@@ -62,6 +62,8 @@ fn run(options: Options) {
 }
 
 fn print_and_check(firmware: Firmware, placed: Layout) {
+  claim (fails Failure { fault: :check_failed, .. }) == (simulation.run failed _)
+
   chain = report.longest_chain(firmware, placed)
   if not placed.fits(firmware) {
     print(chain)  // It shows what has to shrink. A map is left out, so that nobody builds from it.
@@ -75,6 +77,8 @@ fn print_and_check(firmware: Firmware, placed: Layout) {
 
 // A build takes whatever is on standard output, so nothing goes there until nothing else can fail.
 fn check_and_emit(firmware: Firmware, placed: Layout, form: Form, prefix: Prefix) {
+  claim (fails Failure { fault: :check_failed, .. }) == (simulation.run failed _)
+
   if not placed.fits(firmware) {
     io.print_error(report.longest_chain(firmware, placed).trim_suffix("\n"))
     fail Failure { fault: :refused, message: report.shortage(firmware, placed) }
@@ -138,8 +142,7 @@ fn main() -> u8 {
       }
   }
 
-  // With --emit, nothing but those symbols goes to standard output, and success means that they
-  // did.
+  // With --emit, only those symbols are printed, and the command succeeds only if they were.
   claim before print(printed) {
     not is_emitting() or any emit.text returned symbols { symbols == printed }
   }

@@ -1,5 +1,6 @@
 // Decides which symbols a firmware's build gets for each function, and what they stand for.
-import ./firmware { Firmware, Function, FunctionId }
+import ./firmware { Firmware, FunctionId }
+import ./guarantees { address_of }
 import ./layout { FrameId, Layout }
 
 // Where a function's frame is when it runs at this priority.
@@ -27,14 +28,45 @@ NameClash is Shown {
 // Returns a group for each function, sorted by name. Even a function without symbols can clash,
 // since its code would pick up the other's frame.
 pub fn by_function(firmware: Firmware, layout: Layout) -> List<Group> {
+  // Each function has just one group, under its own name, and no two groups share a name.
+  claim if succeeds {
+    every id in 0..firmware.functions.size {
+      any group in result { group.function == id }
+    }
+  }
+
+  claim if succeeds {
+    every group in result { is_named(firmware, group) }
+  }
+
+  claim if succeeds { have_rising_names(result) }
+
+  // Every frame that has bytes has a symbol, and every symbol agrees with the map.
+  claim if succeeds {
+    every group in result { match_map(firmware, layout, group.function, group.symbols) }
+  }
+
+  // Nothing is refused but two functions that really clash, and those are named.
+  claim if fails {
+    fails NameClash { first, second, .. } and names_a_clash(firmware, first, second)
+  }
+
   var groups = List<Group>()
   for id, function in firmware.functions {
-    symbols = symbols_of(function, locations_of(firmware, layout, id))
+    invariant groups.size == id and every at, group in groups { group.function == at }
+    invariant every group in groups { is_named(firmware, group) }
+    invariant every group in groups { match_map(firmware, layout, group.function, group.symbols) }
+
+    symbols = symbols_of(firmware, layout, id)
     groups.push(Group { function: id, name: symbol_name(function.name), symbols })
   }
 
   groups.sort_by(group => group.name[..])
   for at in 1..groups.size {
+    invariant every earlier in 1..min(at, groups.size) {
+      groups[earlier - 1].name != groups[earlier].name
+    }
+
     if groups[at - 1].name == groups[at].name {
       one = firmware.functions[groups[at - 1].function].name
       other = firmware.functions[groups[at].function].name
@@ -46,13 +78,23 @@ pub fn by_function(firmware: Firmware, layout: Layout) -> List<Group> {
 }
 
 fn symbol_name(declared: Str) -> Text {
+  claim result == underscored(declared)
+
   declared.replace(".", "_").replace(":", "_").replace("$", "_")
 }
 
 // Lists a function's frames, lowest priority first.
 fn locations_of(firmware: Firmware, layout: Layout, function: FunctionId) -> List<Location> {
+  claim lists_frames(firmware, layout, function, result)
+
   var locations = List<Location>()
   for at, level in firmware.levels {
+    invariant every location: Location {
+      locations.has(location) == any lower in 0..at {
+        is_at(firmware, layout, FrameId { level: lower, function }, location)
+      }
+    }
+
     frame = layout.frame(FrameId { level: at, function }) else continue
     locations.push(Location { priority: level.priority, address: frame.highest.address })
   }
@@ -60,7 +102,11 @@ fn locations_of(firmware: Firmware, layout: Layout, function: FunctionId) -> Lis
   locations
 }
 
-fn symbols_of(function: Function, locations: [Location]) -> List<Symbol> {
+fn symbols_of(firmware: Firmware, layout: Layout, id: FunctionId) -> List<Symbol> {
+  claim match_map(firmware, layout, id, result)
+
+  function = firmware.functions[id]
+  locations = locations_of(firmware, layout, id)
   if locations.is_empty() { return [] }
   if function.size == 0 { return [:size(0)] }
 
@@ -71,4 +117,75 @@ fn symbols_of(function: Function, locations: [Location]) -> List<Symbol> {
   if locations.size == 1 { symbols.push(:only_frame(locations[0])) }
   symbols.push(:selector(locations))
   symbols
+}
+
+spec fn underscored(declared: [u8]) -> [u8] {
+  declared.replace(".", "_").replace(":", "_").replace("$", "_")
+}
+
+spec fn is_named(firmware: Firmware, group: Group) -> Bool {
+  firmware.functions.get(group.function) is some(function)
+    and group.name == underscored(function.name)
+}
+
+pub spec fn have_rising_names(groups: [Group]) -> Bool {
+  every later in 0..groups.size {
+    every earlier in 0..later { groups[earlier].name < groups[later].name }
+  }
+}
+
+spec fn names_a_clash(firmware: Firmware, first: Text, second: Text) -> Bool {
+  underscored(first) == underscored(second) and any id, function in firmware.functions {
+    any other_id, other in firmware.functions {
+      id != other_id and function.name == first and other.name == second
+    }
+  }
+}
+
+spec fn is_at(firmware: Firmware, layout: Layout, id: FrameId, location: Location) -> Bool {
+  firmware.levels.get(id.level) is some(level)
+    and level.priority == location.priority
+    and address_of(layout, id) == location.address
+}
+
+// The map has a row for the function, with this priority and this address.
+spec fn is_in_map(
+  firmware: Firmware,
+  layout: Layout,
+  function: FunctionId,
+  location: Location,
+) -> Bool {
+  any level in 0..firmware.levels.size {
+    is_at(firmware, layout, FrameId { level, function }, location)
+  }
+}
+
+// These are all of the function's rows in the map, and nothing else.
+spec fn lists_frames(
+  firmware: Firmware,
+  layout: Layout,
+  function: FunctionId,
+  locations: [Location],
+) -> Bool {
+  every location: Location {
+    locations.has(location) == is_in_map(firmware, layout, function, location)
+  }
+}
+
+spec fn match_map(firmware: Firmware, layout: Layout, id: FunctionId, symbols: [Symbol]) -> Bool {
+  function = firmware.functions.get(id) else return false
+  every location: Location {
+    if function.size > 0 and is_in_map(firmware, layout, id, location) {
+      symbols.has(:frame(location))
+    }
+  }
+    and every symbol in symbols {
+      match symbol {
+        :size(bytes) => bytes == function.size
+        :alignment(bytes) => bytes == function.alignment
+        :frame(location) => is_in_map(firmware, layout, id, location)
+        :only_frame(location) => lists_frames(firmware, layout, id, [location])
+        :selector(locations) => lists_frames(firmware, layout, id, locations)
+      }
+    }
 }
