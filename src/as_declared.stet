@@ -119,7 +119,7 @@ proof fn entry_is_kept(firmware: Firmware, levels: [Level], mode: Mode, entry: A
   priorities_rise(firmware)
 }
 
-proof fn priorities_rise(firmware: Firmware) {
+pub proof fn priorities_rise(firmware: Firmware) {
   claim every higher in 0..firmware.levels.size {
     every lower in 0..higher {
       firmware.levels[lower].priority < firmware.levels[higher].priority

@@ -2,7 +2,7 @@
 import ./firmware { Firmware }
 import ./layout { Layout }
 import ./report { hex }
-import ./symbols { Location, Symbol }
+import ./symbols { Location, Symbol, have_same_role }
 
 pub type Form = header | linker
 
@@ -47,7 +47,11 @@ fn symbol_line(form: Form, prefix: Str, symbol: Symbol, name: Str) -> Text {
   }
 }
 
-fn identifier(prefix: Str, symbol: Symbol, name: Str) -> Text { "{prefix}_{tag(symbol)}_{name}" }
+fn identifier(prefix: Str, symbol: Symbol, name: Str) -> Text {
+  claim result == spelled(prefix, symbol, name)
+
+  "{prefix}_{tag(symbol)}_{name}"
+}
 
 // No tag has an underscore, so no function's name can make one symbol look like another.
 fn tag(symbol: Symbol) -> Text {
@@ -69,5 +73,80 @@ fn definition(form: Form, defined: Str, value: Str) -> Text {
   match form {
     :header => "#define {defined} {value}\n"
     :linker => "{defined} = {value};\n"
+  }
+}
+
+// No two symbols are spelled alike, whether they're one function's or two functions'.
+pub proof fn no_symbol_is_defined_twice(firmware: Firmware, layout: Layout, prefix: Str) {
+  claim if symbols.by_function(firmware, layout) returns groups {
+    every group_at, group in groups {
+      every other_group_at, other_group in groups {
+        every at, symbol in group.symbols {
+          every other_at, other in other_group.symbols {
+            (group_at, at) == (other_group_at, other_at)
+              or spelled(prefix, symbol, group.name) != spelled(prefix, other, other_group.name)
+          }
+        }
+      }
+    }
+  }
+
+  spellings_differ(prefix)
+}
+
+// Nor is a function's symbol spelled like one that belongs to no function.
+pub proof fn fixed_names_are_free(prefix: Str, symbol: Symbol, name: Str) {
+  claim spelled(prefix, symbol, name) != prefix + "_START"
+  claim spelled(prefix, symbol, name) != prefix + "_TOTAL"
+  claim spelled(prefix, symbol, name) != prefix + "_H"
+  claim spelled(prefix, symbol, name) != prefix + "_NO_FRAME"
+
+  reads_back(prefix, symbol, name)
+}
+
+spec fn spelled(prefix: [u8], symbol: Symbol, name: [u8]) -> [u8] {
+  prefix + "_" + spelled_tag(symbol) + "_" + name
+}
+
+spec fn spelled_tag(symbol: Symbol) -> [u8] {
+  match symbol {
+    :size(_) => "SIZE"
+    :alignment(_) => "ALIGN"
+    :frame(location) => "P" + signed_decimal(location.priority)
+    :only_frame(_) => "AT"
+    :selector(_) => "FOR"
+  }
+}
+
+proof fn spellings_differ(prefix: Str) {
+  claim every one: (Symbol, Text) {
+    every other: (Symbol, Text) {
+      if spelled(prefix, one.0, one.1) == spelled(prefix, other.0, other.1) {
+        have_same_role(one.0, other.0) and one.1 == other.1
+      }
+    }
+  } by {
+    reads_back(prefix, one.0, one.1)
+    reads_back(prefix, other.0, other.1)
+    tags_differ(one.0, other.0)
+  }
+}
+
+// The first underscore after the prefix's own divides the tag from the name.
+proof fn reads_back(prefix: Str, symbol: Symbol, name: Str) {
+  spec rest = spelled(prefix, symbol, name)[prefix.size + 1..]
+  claim rest.find('_') is some(at) and rest[..at] == spelled_tag(symbol) and rest[at + 1..] == name
+
+  prove not spelled_tag(symbol).has('_')
+  prove rest == spelled_tag(symbol) + "_" + name
+}
+
+proof fn tags_differ(one: Symbol, other: Symbol) {
+  claim if spelled_tag(one) == spelled_tag(other) { have_same_role(one, other) }
+
+  if one is :frame(first) and other is :frame(second) {
+    prove spelled_tag(one)[1..] == signed_decimal(first.priority)
+    prove spelled_tag(other)[1..] == signed_decimal(second.priority)
+    distinct_ints_print_differently(first.priority, second.priority)
   }
 }

@@ -1,4 +1,5 @@
 // Decides which symbols a firmware's build gets for each function, and what they stand for.
+import ./as_declared { priorities_rise }
 import ./firmware { Firmware, FunctionId }
 import ./guarantees { address_of }
 import ./layout { FrameId, Layout }
@@ -46,6 +47,11 @@ pub fn by_function(firmware: Firmware, layout: Layout) -> List<Group> {
     every group in result { match_map(firmware, layout, group.function, group.symbols) }
   }
 
+  // A function gets no symbol twice.
+  claim if succeeds {
+    every group in result { has_no_repeats(group.symbols) }
+  }
+
   // Nothing is refused but two functions that really clash, and those are named.
   claim if fails {
     fails NameClash { first, second, .. } and names_a_clash(firmware, first, second)
@@ -56,6 +62,8 @@ pub fn by_function(firmware: Firmware, layout: Layout) -> List<Group> {
     invariant groups.size == id and every at, group in groups { group.function == at }
     invariant every group in groups { is_named(firmware, group) }
     invariant every group in groups { match_map(firmware, layout, group.function, group.symbols) }
+
+    invariant every group in groups { has_no_repeats(group.symbols) }
 
     symbols = symbols_of(firmware, layout, id)
     groups.push(Group { function: id, name: symbol_name(function.name), symbols })
@@ -86,9 +94,16 @@ fn symbol_name(declared: Str) -> Text {
 // Lists a function's frames, lowest priority first.
 fn locations_of(firmware: Firmware, layout: Layout, function: FunctionId) -> List<Location> {
   claim lists_frames(firmware, layout, function, result)
+  claim have_rising_priorities(result)
 
+  proof priorities_rise(firmware)
   var locations = List<Location>()
   for at, level in firmware.levels {
+    invariant have_rising_priorities(locations)
+    invariant every location in locations {
+      at > 0 and location.priority <= firmware.levels[at - 1].priority
+    }
+
     invariant every location: Location {
       locations.has(location) == any lower in 0..at {
         is_at(firmware, layout, FrameId { level: lower, function }, location)
@@ -104,6 +119,7 @@ fn locations_of(firmware: Firmware, layout: Layout, function: FunctionId) -> Lis
 
 fn symbols_of(firmware: Firmware, layout: Layout, id: FunctionId) -> List<Symbol> {
   claim match_map(firmware, layout, id, result)
+  claim has_no_repeats(result)
 
   function = firmware.functions[id]
   locations = locations_of(firmware, layout, id)
@@ -128,7 +144,7 @@ spec fn is_named(firmware: Firmware, group: Group) -> Bool {
     and group.name == underscored(function.name)
 }
 
-pub spec fn have_rising_names(groups: [Group]) -> Bool {
+spec fn have_rising_names(groups: [Group]) -> Bool {
   every later in 0..groups.size {
     every earlier in 0..later { groups[earlier].name < groups[later].name }
   }
@@ -139,6 +155,29 @@ spec fn names_a_clash(firmware: Firmware, first: Text, second: Text) -> Bool {
     any other_id, other in firmware.functions {
       id != other_id and function.name == first and other.name == second
     }
+  }
+}
+
+spec fn have_rising_priorities(locations: [Location]) -> Bool {
+  every later in 0..locations.size {
+    every earlier in 0..later { locations[earlier].priority < locations[later].priority }
+  }
+}
+
+// They're of one kind, and for one priority if they have any, whatever their values are.
+pub spec fn have_same_role(one: Symbol, other: Symbol) -> Bool {
+  match one {
+    :size(_) => other is :size(_)
+    :alignment(_) => other is :alignment(_)
+    :frame(location) => other is :frame(its) and its.priority == location.priority
+    :only_frame(_) => other is :only_frame(_)
+    :selector(_) => other is :selector(_)
+  }
+}
+
+spec fn has_no_repeats(symbols: [Symbol]) -> Bool {
+  every later in 0..symbols.size {
+    every earlier in 0..later { not have_same_role(symbols[earlier], symbols[later]) }
   }
 }
 
