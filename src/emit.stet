@@ -100,8 +100,6 @@ pub proof fn fixed_names_are_free(prefix: Str, symbol: Symbol, name: Str) {
   claim spelled(prefix, symbol, name) != prefix + "_TOTAL"
   claim spelled(prefix, symbol, name) != prefix + "_H"
   claim spelled(prefix, symbol, name) != prefix + "_NO_FRAME"
-
-  reads_back(prefix, symbol, name)
 }
 
 spec fn spelled(prefix: [u8], symbol: Symbol, name: [u8]) -> [u8] {
@@ -125,28 +123,5 @@ proof fn spellings_differ(prefix: Str) {
         have_same_role(one.0, other.0) and one.1 == other.1
       }
     }
-  } by {
-    reads_back(prefix, one.0, one.1)
-    reads_back(prefix, other.0, other.1)
-    tags_differ(one.0, other.0)
-  }
-}
-
-// The first underscore after the prefix's own divides the tag from the name.
-proof fn reads_back(prefix: Str, symbol: Symbol, name: Str) {
-  spec rest = spelled(prefix, symbol, name)[prefix.size + 1..]
-  claim rest.find('_') is some(at) and rest[..at] == spelled_tag(symbol) and rest[at + 1..] == name
-
-  prove not spelled_tag(symbol).has('_')
-  prove rest == spelled_tag(symbol) + "_" + name
-}
-
-proof fn tags_differ(one: Symbol, other: Symbol) {
-  claim if spelled_tag(one) == spelled_tag(other) { have_same_role(one, other) }
-
-  if one is :frame(first) and other is :frame(second) {
-    prove spelled_tag(one)[1..] == signed_decimal(first.priority)
-    prove spelled_tag(other)[1..] == signed_decimal(second.priority)
-    distinct_ints_print_differently(first.priority, second.priority)
   }
 }

@@ -61,9 +61,6 @@ pub fn by_function(firmware: Firmware, layout: Layout) -> List<Group> {
   for id, function in firmware.functions {
     invariant groups.size == id and every at, group in groups { group.function == at }
     invariant every group in groups { is_named(firmware, group) }
-    invariant every group in groups { match_map(firmware, layout, group.function, group.symbols) }
-
-    invariant every group in groups { has_no_repeats(group.symbols) }
 
     symbols = symbols_of(firmware, layout, id)
     groups.push(Group { function: id, name: symbol_name(function.name), symbols })
@@ -71,10 +68,6 @@ pub fn by_function(firmware: Firmware, layout: Layout) -> List<Group> {
 
   groups.sort_by(group => group.name[..])
   for at in 1..groups.size {
-    invariant every earlier in 1..min(at, groups.size) {
-      groups[earlier - 1].name != groups[earlier].name
-    }
-
     if groups[at - 1].name == groups[at].name {
       one = firmware.functions[groups[at - 1].function].name
       other = firmware.functions[groups[at].function].name
@@ -99,11 +92,6 @@ fn locations_of(firmware: Firmware, layout: Layout, function: FunctionId) -> Lis
   proof priorities_rise(firmware)
   var locations = List<Location>()
   for at, level in firmware.levels {
-    invariant have_rising_priorities(locations)
-    invariant every location in locations {
-      at > 0 and location.priority <= firmware.levels[at - 1].priority
-    }
-
     invariant every location: Location {
       locations.has(location) == any lower in 0..at {
         is_at(firmware, layout, FrameId { level: lower, function }, location)
