@@ -46,7 +46,7 @@ None.
   standard error, with the blank line that ends it.
 - Two functions with the same NAME are refused last, so any other failure is reported in its place.
   The message names one pair, in ASCII order.
-- If `--emit` or `--prefix` is given twice, the last one counts.
+- Giving `--emit` or `--prefix` twice is a wrong command line.
 - A description without a `start` or an `interrupt` is refused. So is a name that's declared twice or
   never. Only the first mistake that's found is reported.
 - If a description has several cycles, just one is named, which may not be the shortest.

@@ -150,7 +150,7 @@ fn main() -> u8 {
   claim result != 0 or not is_emitting() or print returned _
   claim never uses Stdout except [print, cli.read, cli.report]
 
-  options = cli.read<Options>("overlay") catch e { return cli.report(e) }
+  options = cli.read<Options>("overlay", reject_repeats: true) catch e { return cli.report(e) }
   run(options) catch failure { return report_failure(failure) }
   0
 }

@@ -622,3 +622,16 @@ test "even the usual prefix needs --emit" with scenarios {
       == CommandResult { exit_code: 2, stderr: "overlay: --prefix needs --emit (see --help)\n" }
   })
 }
+
+test "an option can't be given twice, so a good value can't hide a wrong one" with scenarios {
+  (arguments, option) = each(
+    ("--emit map --emit linker", "--emit"),
+    ("--emit header --emit linker", "--emit"),
+    ("--emit linker --prefix 2nd --prefix B", "--prefix"),
+  )
+
+  with_tool(() => {
+    expect run_command("{arguments} brakes.txt")
+      == CommandResult { exit_code: 2, stderr: "overlay: {option} was given twice (see --help)\n" }
+  })
+}
