@@ -4,6 +4,7 @@
 and little room for a stack. Frames share bytes wherever the call graph, the interrupt priorities and
 the operating modes rule out their being in use together. It prints the memory map and the chain of
 calls that sets its size, and then checks the layout with simulated calls that write patterned bytes.
+With `--emit`, it prints the addresses as symbols for the firmware's build.
 
     stet release -o out/overlay       # builds it
     out/overlay examples/brakes.txt   # with no file, it reads standard input
@@ -76,11 +77,104 @@ Here the calls of `control` and `open_session` gain diagnostics, so `tester` is 
 call of `filter` doesn't. The report is the one that you'd get by adding those modes to the `in` lists
 yourself, so its map and its chain show them.
 
+## Building the firmware
+    overlay [--emit header|linker] [--prefix WORD] [FILE]
+
+`--emit` prints symbols in place of the report, for the same layout. A function's NAME is its name with
+each `.`, `:` and `$` turned into `_`, and the functions are sorted by it, in ASCII order. Two functions
+with the same NAME are refused, even if one has 0 bytes or is never called.
+
+| Symbol | Value |
+|-|-|
+| `OVL_START`, `OVL_TOTAL` | The memory's first address, and the total. The build has to reserve those bytes. |
+| `OVL_SIZE_NAME` | The function's bytes. A function of 0 bytes gets only this. |
+| `OVL_ALIGN_NAME` | Its alignment. |
+| `OVL_P0_NAME`, `OVL_P2_NAME`, ... | Its frame's address at each priority at which it runs. |
+| `OVL_AT_NAME` | The address again, if it has just one frame. Code that uses this stops building once a second priority reaches it. |
+| `OVL_FOR_NAME(p)` | In the header alone, its address at priority `p`, or else `OVL_NO_FRAME`, which the firmware defines. It may evaluate `p` several times. |
+
+A function that's never called gets a comment, and no symbols. `--prefix` replaces the `OVL` in every
+symbol, the guard and `OVL_NO_FRAME`, so that two cores' layouts can meet in one build. It's an ASCII
+letter followed by any letters, digits or `_`.
+
+### A header
+`overlay --emit header examples/brakes.txt > frames.h` writes this, with more functions at each `...`:
+
+    /* Made by overlay. Do not edit. */
+    #ifndef OVL_H
+    #define OVL_H
+    #define OVL_START 0x2000
+    #define OVL_TOTAL 80
+    ...
+    #define OVL_SIZE_control 24
+    #define OVL_ALIGN_control 4
+    #define OVL_P0_control 0x2008
+    #define OVL_AT_control 0x2008
+    #define OVL_FOR_control(p) ((p) == 0 ? 0x2008 : OVL_NO_FRAME)
+    #define OVL_SIZE_filter 16
+    #define OVL_ALIGN_filter 4
+    #define OVL_P0_filter 0x2020
+    #define OVL_P2_filter 0x203c
+    #define OVL_FOR_filter(p) ((p) == 0 ? 0x2020 : (p) == 2 ? 0x203c : OVL_NO_FRAME)
+    ...
+    /* old_logger is never called, so it has no frame */
+    ...
+    #endif
+
+Firmware finds its frames by it, and checks that they're still as the description says:
+
+```c
+#include <stdint.h>
+#include "frames.h"
+
+#define OVL_NO_FRAME (__builtin_trap(), 0)
+
+struct filter_frame { int32_t taps[4]; };
+_Static_assert(sizeof(struct filter_frame) <= OVL_SIZE_filter, "filter has outgrown its frame");
+_Static_assert(_Alignof(struct filter_frame) <= OVL_ALIGN_filter, "filter needs more alignment");
+
+/* This runs at two priorities, so it's told which. */
+void filter(int priority) {
+  struct filter_frame *frame = (void *)(uintptr_t)OVL_FOR_filter(priority);
+  frame->taps[0] = 0;
+}
+
+struct control_frame { int32_t pressures[6]; };
+_Static_assert(sizeof(struct control_frame) <= OVL_SIZE_control, "control has outgrown its frame");
+
+void control(void) {
+  struct control_frame *frame = (void *)OVL_AT_control;
+  frame->pressures[0] = 0;
+  filter(0);
+}
+```
+
+### A linker script
+`overlay --emit linker examples/brakes.txt > frames.ld` writes:
+
+    /* Made by overlay. Do not edit. */
+    OVL_START = 0x2000;
+    OVL_TOTAL = 80;
+    ...
+    OVL_SIZE_control = 24;
+    OVL_ALIGN_control = 4;
+    OVL_P0_control = 0x2008;
+    OVL_AT_control = 0x2008;
+    ...
+
+C can then declare `extern struct control_frame OVL_AT_control;`, in a file that doesn't include the
+header. Your own linker script reserves the bytes:
+
+```ld
+INCLUDE frames.ld
+SECTIONS { .frames OVL_START (NOLOAD) : { . += OVL_TOTAL; } }
+```
+
 ## Exit codes
 | Exit code | Meaning |
 |-|-|
 | 0 | The layout was printed, and passed its check. |
-| 1 | The description has a mistake or recursion, or its frames don't fit in the memory. |
+| 1 | The description has a mistake or recursion, or its frames don't fit in the memory. With `--emit`, also if two functions have the same NAME. |
 | 2 | The command line is wrong, or the input can't be read. |
 | 3 | The output couldn't be written. |
 | 4 | The layout failed its check, which would be a bug in `overlay`. |
@@ -88,11 +182,14 @@ yourself, so its map and its chain show them.
 | 102 | The computer ran out of memory. |
 | 141 | The output's reader went away, as `head` does. |
 
-The map is printed before it's checked, so use it only if the exit code is 0.
+The map is printed before it's checked, so use it only if the exit code is 0. With `--emit`, nothing
+goes to standard output until the check has passed, and the chain of frames that don't fit goes to
+standard error. A write that fails can still leave part of the symbols, so have the build stop on any
+other exit code.
 
 ## What's proved
 The proofs begin with the functions, calls, entries and switches that were read from the description,
-and end with the layout and the chain, before they're turned into text.
+and end with the layout, the chain and the symbols, before they're turned into text.
 - **No sharing across switches.** Whatever comes to run has a frame, and two frames that are active
   together never share a byte, after any number of declared calls, interrupts, returns and switches.
   src/switching.stet says what the firmware may do.
@@ -119,11 +216,22 @@ and end with the layout and the chain, before they're turned into text.
 - **The memory.** No frame begins before the memory does, and each that has any bytes is aligned as it
   asks. A map is made only of the layout that these proofs are about, and only if no frame has a byte
   past the memory's end.
-- **The check.** It's run on the layout that was printed (src/main.stet). Once the simulated calls have
+- **The check.** It's run on the layout that's printed (src/main.stet). Once the simulated calls have
   all returned, damage has been reported if any two frames that were active together shared a byte,
   and not otherwise (src/machine.stet). The check passes only if they've all returned without any.
   Apart from `--help`, the command exits with 0 only after the check has passed, and it exits with 4
   exactly when the check fails.
+- **The symbols' values.** Every frame that has bytes has a symbol. Each address in a function's symbols
+  is the layout's for that function and priority, and each size and alignment is the function's. A
+  selector has all of its function's frames, and only a function with just one frame can get `OVL_AT_`
+  (src/symbols.stet).
+- **The symbols' names.** Two functions with the same NAME are always refused, and a pair that's named
+  really has one NAME (src/symbols.stet). No two of the functions' symbols are spelled alike, and none
+  is spelled like `OVL_START`, `OVL_TOTAL`, `OVL_H` or `OVL_NO_FRAME`, with any one prefix
+  (src/emit.stet).
+- **When symbols are printed.** They're made only of the layout that these proofs are about, once it
+  fits and has passed its check. Apart from `--help`, nothing else goes to standard output with
+  `--emit`, and the command exits with 0 only if they were printed (src/main.stet).
 
 ## What's only tested, or checked on each run
 - Reading the description is only tested, and a misread line would get past both the proofs and the
@@ -133,7 +241,12 @@ and end with the layout and the chain, before they're turned into text.
 - Printing the report is only tested. The map, the "Never called" line, the total and the chain are
   compared with a slow model that lists every possible stack of small generated firmware. The Overlay
   column and the messages have only examples.
-- Which calls the simulation makes is only tested. Each run makes every call that can happen, in each
+- Writing the symbols out as lines is only tested. So are the values of `OVL_START` and `OVL_TOTAL`, the
+  order of a function's symbols, and which it gets besides those for its frames. Both forms are compared
+  in full with the slow model, with and without switches, and 160,000 frames' symbols with their map.
+  test/firmware.sh builds C from both forms, if there's a C compiler and a GNU linker. Reading the
+  options has only examples.
+ makes is only tested. Each run makes every call that can happen, in each
   mode and at each priority, and then up to 1,000 random stacks. That doesn't cover every path, and with
   a hundred functions it can miss an overlap between frames that are two calls apart. So it's the
   proofs that rule those out. On generated firmware, the simulation is tested to catch an overlap with
@@ -147,4 +260,5 @@ and end with the layout and the chain, before they're turned into text.
   a million calls and 8 priorities about 4 s. The simulation needs as much memory as the total.
   Switches can let much more run in each mode, which takes longer. With 4 modes and 20 switches,
   5,000 functions with 50,000 calls take about 0.5 s, and 100,000 with a million calls about 20 s.
-  With 64 modes that all switch to each other, the 5,000 take about 10 s.
+  With 64 modes that all switch to each other, the 5,000 take about 10 s. `--emit` takes about as long
+  as the report.
