@@ -1,7 +1,12 @@
 # Notes
 
 ## Open questions about the spec
-None.
+- What if the frames beneath a function with `at` reach past its address? The ticket for `at` doesn't
+  say. Moving the frame would break rule 11 and leaving it could break rule 1, so the description is
+  refused, with exit code 1. That includes a function that can interrupt itself from a second priority.
+- Should such a frame be allowed wholly below its caller, or below what it interrupts, where it happens
+  to share no byte with them? It's refused too, since callees and interrupts go above, and the chain
+  has no way to show a step down.
 
 ## Rules that must always hold
 1. Whatever can run has a frame, and two frames that can be active together never share a byte,
@@ -9,8 +14,8 @@ None.
 2. Recursion is refused, and the message names a cycle that's really there.
 3. A function that can be reached from two interrupt levels has a separate frame for each.
 4. The reported total equals the highest byte used.
-5. No frame lies higher than its callers, the code that it interrupts and its alignment force it to,
-   and the printed chain accounts for every byte of the total.
+5. No frame lies higher than its callers, the code that it interrupts, its alignment and its `at` force
+   it to, and the printed chain accounts for every byte of the total.
 6. The simulated calls report an overlap between any two frames that they make active together.
 7. No call or entry gains a mode unless a switch calls for it. When a function can switch from mode A
    to mode B, just the calls and entries that can be in progress then gain B: those that lead to it in
@@ -20,6 +25,8 @@ None.
 9. No symbol is defined twice, or stands for two functions.
 10. Symbols are printed only for a layout that fits and has passed its check. With `--emit`, nothing
     goes to standard output before that.
+11. No map or symbol ever gives a function with `at` any other address.
+12. `at` changes nothing in the report or the symbols of a description that doesn't use it.
 
 ## Other rules
 - A description with `switch` lines gets the report and exit code that it would get without them, if
@@ -42,6 +49,12 @@ None.
 - A frame of 0 bytes isn't aligned, and neither moves another frame nor counts toward the total. The
   map lists it at the end of the highest frame that can be active beneath it.
 - Alignment applies to the address itself, and padding counts toward the total.
+- A function with `at` may run at several priorities, if no mode lets it run at two of them. Each has
+  its own row and symbol, with the one address.
+- In the chain, a frame with `at` follows the highest frame that can be active beneath it, so its
+  padding is the room that's left there.
+- An address that can't be kept is reported in place of frames that don't fit, and nothing goes to
+  standard output. If there are several, the one that's named has none of the others beneath it.
 - If the frames don't fit, the chain is printed, but no map. With `--emit`, the same text goes to
   standard error, with the blank line that ends it.
 - Two functions with the same NAME are refused last, so any other failure is reported in its place.
