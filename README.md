@@ -246,7 +246,7 @@ and end with the layout, the chain and the symbols, before they're turned into t
   in full with the slow model, with and without switches, and 160,000 frames' symbols with their map.
   test/firmware.sh builds C from both forms, if there's a C compiler and a GNU linker. Reading the
   options has only examples.
- makes is only tested. Each run makes every call that can happen, in each
+- Which calls the simulation makes is only tested. Each run makes every call that can happen, in each
   mode and at each priority, and then up to 1,000 random stacks. That doesn't cover every path, and with
   a hundred functions it can miss an overlap between frames that are two calls apart. So it's the
   proofs that rule those out. On generated firmware, the simulation is tested to catch an overlap with
