@@ -2,14 +2,14 @@
 //
 //   memory FIRST LAST
 //   modes MODE...
-//   function NAME BYTES [align BYTES]
+//   function NAME BYTES [align BYTES] [at ADDRESS]
 //   call CALLER -> CALLEE... [in MODE...]
 //   start NAME [in MODE...]
 //   interrupt NAME priority NUMBER [in MODE...]
 //   switch FUNCTION to MODE [in MODE...]
 import bitset { BitSet }
 import ./firmware {
-  Alignment, ByteCount, Call, Firmware, Function, FunctionId, Level, Memory, Mode,
+  Address, Alignment, ByteCount, Call, Firmware, Function, FunctionId, Level, Memory, Mode,
 }
 import ./switches { CallGraph, Switch }
 
@@ -23,6 +23,10 @@ pub type Problem =
   | bad_name(Text)
   | bad_size(Text)
   | bad_alignment(Text)
+  | bad_address(Text)
+  | misaligned_address(Text)
+  | address_before_memory(Text)
+  | address_without_bytes(Text)
   | bad_priority(Text)
   | bad_memory
   | declared_twice(Text)
@@ -38,6 +42,10 @@ BadLine is Shown {
       :bad_name(word) => "`{word}` can't be a name: use letters, digits and _ . : $, and not `in`"
       :bad_size(word) => "`{word}` isn't a size from 0 to 2^32"
       :bad_alignment(word) => "`{word}` isn't a power of two from 1 to 2^32"
+      :bad_address(word) => "`{word}` isn't an address below 2^32"
+      :misaligned_address(name) => "the address of `{name}` isn't a multiple of its alignment"
+      :address_before_memory(name) => "the address of `{name}` is before the memory's first"
+      :address_without_bytes(name) => "`{name}` has 0 bytes, so it can't have an address"
       :bad_priority(word) => "`{word}` isn't a priority from 1 to 2^63 - 1"
       :bad_memory => "the memory needs a first and a last address, in order and below 2^32"
       :declared_twice(what) => "{what} is declared twice"
@@ -105,15 +113,18 @@ fn Draft.declare(edit self, words: [Str]) {
     ["memory", ..] => fail Problem.expected("memory FIRST LAST")
     ["modes"] => fail Problem.expected("modes MODE...")
     ["modes", ..] => for name in words[1..] { add_name(edit @mode_ids, "mode", name) }
-    ["function", name, size] => @add_function(name, size, "1")
-    ["function", name, size, "align", alignment] => @add_function(name, size, alignment)
-    ["function", ..] => fail Problem.expected("function NAME BYTES [align BYTES]")
+    ["function", name, size] | ["function", name, size, "at", _] => @add_function(name, size, "1")
+    ["function", name, size, "align", alignment]
+      | ["function", name, size, "align", alignment, "at", _] =>
+        @add_function(name, size, alignment)
+    ["function", ..] => fail Problem.expected("function NAME BYTES [align BYTES] [at ADDRESS]")
     ["call" | "start" | "interrupt" | "switch", ..] => {}
     else => fail Problem.unknown_keyword(words[0])
   }
 }
 
 fn Draft.connect(edit self, words: [Str]) {
+  if words is ["function", name, _, .., "at", address] { return @fix_address(name, address) }
   if words[0] == "switch" { return @add_switch(words) }
   if words[0] is not "call" | "start" | "interrupt" { return }
 
@@ -140,6 +151,18 @@ fn Draft.set_memory(edit self, first_word: Str, last_word: Str) {
 fn Draft.add_function(edit self, name: Str, size: Str, alignment: Str) {
   add_name(edit @function_ids, "function", name)
   @functions.push(Function { name, size: read_size(size), alignment: read_alignment(alignment) })
+}
+
+// This waits for the second pass, since the memory may be declared after the function.
+fn Draft.fix_address(edit self, name: Str, word: Str) {
+  address = read_address(word)
+  memory = @memory else Memory {}
+  id = @function_id(name)
+  edit function = @functions[id]
+  if function.size == 0 { fail Problem.address_without_bytes(name) }
+  if address % function.alignment != 0 { fail Problem.misaligned_address(name) }
+  if address < memory.start { fail Problem.address_before_memory(name) }
+  function.fixed_address = address
 }
 
 fn Draft.add_calls(edit self, caller: Str, callees: [Str], modes: BitSet) {
@@ -201,6 +224,11 @@ fn read_alignment(word: Str) -> Alignment {
   }
 
   fail Problem.bad_alignment(word)
+}
+
+fn read_address(word: Str) -> Address {
+  if parse_number(word) is some(number) and Address.of(number) is some(address) { return address }
+  fail Problem.bad_address(word)
 }
 
 fn read_priority(word: Str) -> Int {

@@ -172,8 +172,8 @@ test "a mistake is refused with its line" {
     ("modes", "expected `modes MODE...`"),
     ("modes m", "mode `m` is declared twice"),
     ("function f 1", "function `f` is declared twice"),
-    ("function g", "expected `function NAME BYTES [align BYTES]`"),
-    ("function g 1 in m", "expected `function NAME BYTES [align BYTES]`"),
+    ("function g", "expected `function NAME BYTES [align BYTES] [at ADDRESS]`"),
+    ("function g 1 in m", "expected `function NAME BYTES [align BYTES] [at ADDRESS]`"),
     ("function g() 1", "`g()` can't be a name: use letters, digits and _ . : $, and not `in`"),
     ("function in 1", "`in` can't be a name: use letters, digits and _ . : $, and not `in`"),
     ("function g -1", "`-1` isn't a size from 0 to 2^32"),
@@ -182,6 +182,15 @@ test "a mistake is refused with its line" {
     ("function g 99999999999999999999", "`99999999999999999999` isn't a size from 0 to 2^32"),
     ("function g 1 align 0", "`0` isn't a power of two from 1 to 2^32"),
     ("function g 1 align 6", "`6` isn't a power of two from 1 to 2^32"),
+    ("function g 1 at", "expected `function NAME BYTES [align BYTES] [at ADDRESS]`"),
+    ("function g 1 at 4 align 4", "expected `function NAME BYTES [align BYTES] [at ADDRESS]`"),
+    ("function g 1 at 4 at 4", "expected `function NAME BYTES [align BYTES] [at ADDRESS]`"),
+    ("function g 1 at -1", "`-1` isn't an address below 2^32"),
+    ("function g 1 at at", "`at` isn't an address below 2^32"),
+    ("function g 1 at 4294967296", "`4294967296` isn't an address below 2^32"),
+    ("function g 1 at 99999999999999999999", "`99999999999999999999` isn't an address below 2^32"),
+    ("function g 1 align 4 at 6", "the address of `g` isn't a multiple of its alignment"),
+    ("function g 0 at 0", "`g` has 0 bytes, so it can't have an address"),
     ("call f ->", "expected `call CALLER -> CALLEE... [in MODE...]`"),
     ("call f -> in m", "expected `call CALLER -> CALLEE... [in MODE...]`"),
     ("call f f", "expected `call CALLER -> CALLEE... [in MODE...]`"),
@@ -205,6 +214,34 @@ test "a mistake is refused with its line" {
   )
 
   expect refusal("modes m\n\nfunction f 1\n{line}\nstart f") == "line 4: {reason}"
+}
+
+test "an address follows any alignment, and `at` can still be a name" {
+  firmware = read("""
+    modes at
+    function at 1 at 301
+    function aligned 1 align 4 at 0x40
+    function first 1 at 0
+    function last 1 at 0xffffffff
+    function free 1
+    start at in at
+    """)
+
+  expect Map.of(firmware.functions, f => (f.name, (Int(f.alignment), f.fixed_address else -1)))
+    == Map.of_pairs([
+      ("at", (1, 301)),
+      ("aligned", (4, 0x40)),
+      ("first", (1, 0)),
+      ("last", (1, 0xffffffff)),
+      ("free", (1, -1)),
+    ])
+}
+
+test "an address can't be before the memory, wherever that's declared" {
+  (above, below) = each(("memory 16 31", ""), ("", "memory 16 31"))
+  expect refusal("{above}\nfunction f 1 at 16\nstart f\n{below}") == "accepted"
+  expect refusal("{above}\nfunction f 1 at 15\nstart f\n{below}")
+    == "line 2: the address of `f` is before the memory's first"
 }
 
 test "there's only one memory" {

@@ -6,6 +6,7 @@ import ./call_order
 pub const address_space = 1 << 32
 
 pub type ByteCount = Int where 0 <= it <= address_space
+pub type Address = Int where 0 <= it < address_space
 pub type Alignment = Int where 1 <= it <= address_space
 
 // The addresses that frames may use, up to but not including `end`.
@@ -19,7 +20,13 @@ pub type FunctionId = Size
 // A position in `Firmware.modes`.
 pub type Mode = Size
 
-pub data Function { name: Text, size: ByteCount, alignment: Alignment = 1, calls: List<Call> = [] }
+pub data Function {
+  name: Text,
+  size: ByteCount,
+  alignment: Alignment = 1,
+  fixed_address: Address? = none,  // Where its frame has to begin, if the description says.
+  calls: List<Call> = [],
+}
 
 // A call that a function may make, or that the hardware may make to begin a level, in these modes.
 pub data Call { callee: FunctionId, modes: BitSet }

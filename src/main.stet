@@ -16,7 +16,7 @@ import ./simulation
 //
 //   memory FIRST LAST
 //   modes MODE...
-//   function NAME BYTES [align BYTES]
+//   function NAME BYTES [align BYTES] [at ADDRESS]
 //   call CALLER -> CALLEE... [in MODE...]
 //   start NAME [in MODE...]
 //   interrupt NAME priority NUMBER [in MODE...]

@@ -635,3 +635,29 @@ test "an option can't be given twice, so a good value can't hide a wrong one" wi
       == CommandResult { exit_code: 2, stderr: "overlay: {option} was given twice (see --help)\n" }
   })
 }
+
+test "an address with a mistake is refused, even if its function is never called" with scenarios {
+  (input, reason) = each(
+    (
+      "function main 8\nfunction rom_write 16 align 4 at 0x42\nstart main\ncall main -> rom_write\n",
+      "line 2: the address of `rom_write` isn't a multiple of its alignment",
+    ),
+    (
+      "function main 8\nfunction old_probe 4 at 0x1fff\nstart main\nmemory 0x2000 0x20ff\n",
+      "line 2: the address of `old_probe` is before the memory's first",
+    ),
+    (
+      "function main 8\nfunction stub 0 at 0x40\nstart main\ncall main -> stub\n",
+      "line 2: `stub` has 0 bytes, so it can't have an address",
+    ),
+    (
+      "function main 8 at 0x100000000\nstart main\n",
+      "line 1: `0x100000000` isn't an address below 2^32",
+    ),
+  )
+
+  with_tool(() => {
+    expect run_command("", input: input)
+      == CommandResult { exit_code: 1, stderr: "overlay: {reason}\n" }
+  })
+}

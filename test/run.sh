@@ -46,6 +46,7 @@ expect_text err 'no such file or folder'
 
 expect_exit 0 "$PROGRAM" --help
 expect_text out usage
+expect_text out 'function NAME BYTES [align BYTES] [at ADDRESS]'
 expect_text out 'switch FUNCTION to MODE [in MODE...]'
 expect_text out '--emit FORM'
 expect_text out 'header, linker'
