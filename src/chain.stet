@@ -9,7 +9,7 @@ import ./support { is_held_up, is_tight }
 pub data Step {
   id: FrameId,
   is_entry: Bool,  // It begins its level. Any other step is called by the one before.
-  padding: Int,    // The bytes that alignment leaves unused below its frame.
+  padding: Int,    // The bytes that alignment or a fixed address leaves unused below its frame.
   modes: BitSet,   // The modes that allow this call or entry.
 }
 

@@ -1,5 +1,5 @@
 // Gives each function a frame for each level that can reach it, at the end of the longest path of
-// frames that can be active beneath it.
+// frames that can be active beneath it, or at its fixed address if that's higher.
 import bitset { BitSet }
 import ./firmware { Call, Firmware, Function, FunctionId, Mode }
 import ./guarantees { allows }
@@ -331,8 +331,10 @@ fn Place.raise_to(edit self, other: Place) {
 }
 
 // An empty frame isn't aligned, since its padding would push up the frames above it for nothing.
+// A floor that's past a fixed address still lifts the frame, and fixed.stet refuses that layout.
 fn first_fit(function: Function, floor: Int) -> Int {
-  if function.size == 0 { floor } else { floor.round_up(function.alignment) }
+  if function.size == 0 { return floor }
+  max(floor, function.fixed_address else floor).round_up(function.alignment)
 }
 
 fn raise_floors(firmware: Firmware, level: Size, frames: Frames, edit floors: [Floor]) {

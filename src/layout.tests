@@ -64,6 +64,13 @@ test "alignment is of the address, and not of the offset in the memory" {
   expect placed("memory 0x101 0x1ff\nfunction a 1 align 4\nstart a") == "a@0=260"
 }
 
+test "callees and interrupts go above a fixed address, and others can use the gap beneath it" {
+  expect placed(
+    functions
+      + "function rom 2 at 20\nstart a\ncall a -> rom b\ncall rom -> c\ninterrupt d priority 1"
+  ) == "a@0=0 b@0=4 c@0=22 d@1=25 rom@0=20"
+}
+
 test "there can be more modes than a word has bits" {
   modes = List.filled_by(200, n => "m{n}").join(" ")
   expect placed(

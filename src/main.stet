@@ -7,6 +7,7 @@ import system
 import ./description
 import ./emit { Form, Prefix }
 import ./firmware { Firmware }
+import ./fixed
 import ./layout { Layout }
 import ./report
 import ./simulation
@@ -55,6 +56,7 @@ fn run(options: Options) {
   input = read_input(options.file) catch e { fail Failure { fault: :read_failed, message: "{e}" } }
   firmware = description.read(input) catch e { fail Failure { fault: :refused, message: "{e}" } }
   placed = layout.lay_out(firmware)
+  fixed.check(firmware, placed) catch e { fail Failure { fault: :refused, message: "{e}" } }
   match options.emit {
     none => print_and_check(firmware, placed)
     some(form) => check_and_emit(firmware, placed, form, options.prefix else emit.default_prefix)

@@ -1,0 +1,76 @@
+import ./description
+import ./layout { lay_out }
+
+// Returns the message that a description's addresses are refused with.
+fn verdict(text: Str) -> Text {
+  firmware = description.read(text)
+  check(firmware, lay_out(firmware)) catch e { return "{e}" }
+  "kept"
+}
+
+test "a caller may end just below the address, but not on it" {
+  lines = "function rom 4 at 8\nstart main\ncall main -> rom\n"
+  expect verdict(lines + "function main 8") == "kept"
+  expect verdict(lines + "function main 9")
+    == "`rom` can't be at 0x0008: at priority 0 it has to lie above `main` at priority 0, "
+      + "whose last byte is 0x0008"
+}
+
+test "a handler's address has to clear what it interrupts, in the modes in which it can" {
+  lines = "modes x y\nfunction main 9\nfunction tick 4 at 8\nstart main in x\n"
+  expect verdict(lines + "interrupt tick priority 3 in y") == "kept"
+  expect verdict(lines + "interrupt tick priority 3 in y\nswitch main to y")
+    == "`tick` can't be at 0x0008: at priority 3 it has to lie above `main` at priority 0, "
+      + "whose last byte is 0x0008"
+}
+
+test "a function with an address can run at two priorities only in different modes" {
+  lines = "modes x y\nfunction rom 4 at 8\nstart rom in x\n"
+  expect verdict(lines + "interrupt rom priority 1 in y") == "kept"
+  expect verdict(lines + "interrupt rom priority 1")
+    == "`rom` can't be at 0x0008: at priority 1 it has to lie above `rom` at priority 0, "
+      + "whose last byte is 0x000b"
+}
+
+test "a callee can't be below its caller, even if they'd share no byte" {
+  expect verdict("function a 4 at 64\nfunction b 4 at 0\nstart a\ncall a -> b")
+    == "`b` can't be at 0x0000: at priority 0 it has to lie above `a` at priority 0, "
+      + "whose last byte is 0x0043"
+}
+
+test "functions that are never active together may have one address" {
+  expect verdict("function a 4 at 0\nfunction b 4 at 0\nfunction c 4 at 0\nstart a\nstart b")
+    == "kept"
+}
+
+// The map would list the empty function above big, but in mode y it's above small.
+test "the frame that's in the way has bytes, and is in the right mode" {
+  expect verdict("""
+    modes x y
+    function big 20
+    function small 5
+    function empty 0
+    function rom 4 at 4
+    start big in x
+    start small in y
+    call big -> empty
+    call small -> empty
+    call empty -> rom in y
+    """)
+    == "`rom` can't be at 0x0004: at priority 0 it has to lie above `small` at priority 0, "
+      + "whose last byte is 0x0004"
+}
+
+test "a frame that's only pushed up by another displaced one isn't named" {
+  expect verdict("""
+    function tick 4 at 12
+    function leaf 4 at 8
+    function rom 4 at 4
+    function main 5
+    interrupt tick priority 1
+    start main
+    call main -> leaf rom
+    call rom -> leaf
+    """)
+    .starts_with("`rom` can't")
+}
