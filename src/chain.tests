@@ -38,13 +38,20 @@ test "a chain keeps to one mode as it passes through an empty frame" {
   expect steps.all(step => step.padding == 0)
 }
 
-test "the chain's bytes add up to the total, and only alignment pads them" (sketch: Sketch) {
+test "the chain's bytes add up to the total, and only alignment or `at` pads them" (
+  sketch: Sketch,
+) {
   firmware = description.read(sketch.text())
   placed = lay_out(firmware)
   var sum = 0
   for step in behind_total(firmware, placed) {
     function = activation_of(firmware, step.id).function
-    expect 0 <= step.padding < sketch.alignment(function)
+    if sketch.fixed_address(function) is some(address) and address >= sketch.start() + sum {
+      expect sketch.start() + sum + step.padding == address
+    } else {
+      expect 0 <= step.padding < sketch.alignment(function)
+    }
+
     sum += step.padding + sketch.size(function)
   }
 

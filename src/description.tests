@@ -43,7 +43,8 @@ fn lines_of(firmware: Firmware) -> List<Text> {
   ]
 
   for function in firmware.functions {
-    lines.push("function {function.name} {function.size} align {function.alignment}")
+    at = function.fixed_address.map(address => " at {address}") else ""
+    lines.push("function {function.name} {function.size} align {function.alignment}{at}")
     for call in function.calls {
       callee = firmware.functions[call.callee].name
       lines.push("call {function.name} -> {callee}{suffix_of(firmware, call)}")

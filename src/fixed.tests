@@ -1,5 +1,6 @@
 import ./description
 import ./layout { lay_out }
+import ./sketch { Sketch, Switching, activation_of }
 
 // Returns the message that a description's addresses are refused with.
 fn verdict(text: Str) -> Text {
@@ -73,4 +74,31 @@ test "a frame that's only pushed up by another displaced one isn't named" {
     call rom -> leaf
     """)
     .starts_with("`rom` can't")
+}
+
+// The input is the sketch's text, or else has switches that call for the sketch.
+fn expect_verdict_of_model(input: Str, sketch: Sketch) {
+  is_kept = verdict(input) == "kept"
+  expect is_kept == sketch.can_keep_addresses()
+  if not is_kept { return }
+
+  firmware = description.read(input)
+  for level, frames in lay_out(firmware).levels {
+    for function, frame in frames {
+      index = activation_of(firmware, FrameId { level, function }).function
+      if sketch.fixed_address(index) is some(address) { expect frame.highest.address == address }
+    }
+  }
+}
+
+test "addresses are kept whenever the model can keep them, and otherwise refused" (sketch: Sketch) {
+  expect_verdict_of_model(sketch.text(), sketch)
+}
+
+test "with switches, addresses are judged as in the model that's edited by hand" (
+  switching: Switching,
+) {
+  declared = switching.sketch()
+  input = declared.text() + switching.switches.map(switch => switch.text()).join("")
+  expect_verdict_of_model(input, declared.edited_for(switching.switches))
 }

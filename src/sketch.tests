@@ -9,6 +9,7 @@ pub type Index = Int where 0 <= it < function_count
 pub type Priority = Int where 0 <= it <= 2
 type Bytes = Int where 0 <= it <= 9
 type Shift = Int where 0 <= it <= 3
+type Offset = Int where 0 <= it <= 60
 
 pub table Guard | suffix: Str | modes: Str {
   always        | ""          | "abc"
@@ -24,9 +25,13 @@ pub table Guard | suffix: Str | modes: Str {
 data Link { ends: (Index, Index), guard: Guard }
 data Entry { function: Index, priority: Priority, guard: Guard }
 
+// Asks for a function to stay this far into the memory, or as near as its alignment allows.
+data Pin { function: Index, offset: Offset }
+
 pub type Sketch {
   memory_start: Bytes,
   storage: [(Bytes, Shift); function_count],
+  pins: [Pin; 2]?,
   links: List<Link>,
   first_entry: Entry,
   other_entries: List<Entry>,
@@ -38,6 +43,7 @@ pub fn Sketch.of(calls: [(Index, Index, Guard)], entries: [(Index, Priority, Gua
   Sketch {
     memory_start: 0,
     storage: [(4, 0); function_count],
+    pins: none,
     links: calls.map(((caller, callee, guard)) => Link { ends: (caller, callee), guard }),
     first_entry: all_entries[0],
     other_entries: copy all_entries[1..],
@@ -58,6 +64,14 @@ pub fn Sketch.start(self) -> Int { @memory_start }
 pub fn Sketch.size(self, function: Int) -> Int { @storage[function].0 }
 pub fn Sketch.alignment(self, function: Int) -> Int { 1 << @storage[function].1 }
 
+// The address after the function's `at`, if it has one. A function of 0 bytes can't.
+pub fn Sketch.fixed_address(self, function: Int) -> Int? {
+  if @size(function) == 0 { return none }
+  pins = try @pins
+  pin = try pins.first_where(pin => pin.function == function)
+  (@start() + pin.offset).round_up(@alignment(function))
+}
+
 fn Sketch.entries(self) -> List<Entry> { @other_entries + [@first_entry] }
 
 fn Sketch.calls(self) -> List<(Int, Int, Guard)> {
@@ -70,7 +84,8 @@ fn Sketch.calls(self) -> List<(Int, Int, Guard)> {
 pub fn Sketch.text(self) -> Text {
   var text = "memory {@start()} 999\nmodes a b c\n"
   for id in [3, 0, 5, 1, 4, 2] {
-    text.add("function f{id} {@size(id)} align {@alignment(id)}\n")
+    at = @fixed_address(id).map(address => " at {address}") else ""
+    text.add("function f{id} {@size(id)} align {@alignment(id)}{at}\n")
   }
 
   for (caller, callee, guard) in @calls() {
@@ -171,7 +186,8 @@ pub fn Sketch.never_called(self) -> List<Int> {
 }
 
 // The lowest addresses at which every stack rises, found by pushing frames up until none moves.
-// An empty frame is listed above all that can be beneath it, but pushes nothing up.
+// An empty frame is listed above all that can be beneath it, but pushes nothing up. A frame with
+// `at` begins at that address, and is pushed like any other, though the command then refuses it.
 pub fn Sketch.lowest_addresses(self) -> Map<Activation, Int> {
   stacks = @stacks()
   var addresses = Map<Activation, Int>(), has_moved = true
@@ -181,6 +197,7 @@ pub fn Sketch.lowest_addresses(self) -> Map<Activation, Int> {
       var address = @start()
       for activation in stack {
         size = @size(activation.function)
+        if @fixed_address(activation.function) is some(fixed) { address = max(address, fixed) }
         while size > 0 and address % @alignment(activation.function) != 0 { address += 1 }
         if not (addresses.get(activation) is some(known) and known >= address) {
           addresses[activation] = address
@@ -195,6 +212,27 @@ pub fn Sketch.lowest_addresses(self) -> Map<Activation, Int> {
   addresses
 }
 
+// Whether every stack can rise with each `at` taken at its word. Here those frames never move.
+pub fn Sketch.can_keep_addresses(self) -> Bool {
+  stacks = @stacks()
+  var addresses = Map<Activation, Int>()
+  loop {
+    before = copy addresses
+    for stack in stacks {
+      var end = @start()
+      for activation in stack.filter(activation => @size(activation.function) > 0) {
+        address = @fixed_address(activation.function)
+          else max(end.round_up(@alignment(activation.function)), addresses.get(activation) else 0)
+        if address < end { return false }
+        addresses[activation] = address
+        end = address + @size(activation.function)
+      }
+    }
+
+    if addresses == before { return true }
+  }
+}
+
 pub type ModeName = a | b | c
 pub data SwitchLine { function: Index, to: ModeName, guard: Guard }
 
@@ -203,6 +241,7 @@ pub fn SwitchLine.text(self) -> Text { "switch f{@function} to {@to.name}{@guard
 // A sketch with switches. It has few lines, since with many, everything runs in every mode anyway.
 pub type Switching {
   storage: [(Bytes, Shift); function_count],
+  pins: [Pin; 2]?,
   links: [Link; 8],
   entries: [Entry; 4],
   pub switches: [SwitchLine; 4],
@@ -212,6 +251,7 @@ pub fn Switching.sketch(self) -> Sketch {
   Sketch {
     memory_start: 0,
     storage: @storage,
+    pins: @pins,
     links: copy @links[..],
     first_entry: @entries[0],
     other_entries: copy @entries[1..],

@@ -16,8 +16,9 @@ const declarations = """
 // Lists every function, call and entry in order. With the same memory and modes, firmwares that
 // have the same listing get the same report.
 fn listing(firmware: Firmware) -> List<Text> {
-  firmware.functions.map(f => "{f.name} {f.size} {f.alignment} -> {show_calls(f.calls)}")
-    + firmware.levels.map(level => "priority {level.priority} -> {show_calls(level.entries)}")
+  firmware.functions.map(f => {
+    "{f.name} {f.size} {f.alignment} {f.fixed_address else -1} -> {show_calls(f.calls)}"
+  }) + firmware.levels.map(level => "priority {level.priority} -> {show_calls(level.entries)}")
 }
 
 fn show_calls(calls: [Call]) -> Text {
