@@ -73,3 +73,58 @@ test "each step can happen, and so can the whole chain unless it mixes modes" (s
 
   expect mixes_modes(steps) == not stacks.has(chain)
 }
+
+const two_callers = """
+  function main 8
+  function program 10
+  start main
+  call main -> rom program
+  call program -> rom
+
+  """
+
+test "a frame with an address follows the highest of its callers" {
+  firmware = description.read(two_callers + "function rom 4 at 32")
+  steps = behind_total(firmware, lay_out(firmware))
+  expect names(firmware, steps) == "main program rom" and steps[2].padding == 14
+}
+
+test "a frame that alignment puts at one address from two callers follows the first" {
+  firmware = description.read(two_callers + "function rom 4 align 32")
+  steps = behind_total(firmware, lay_out(firmware))
+  expect names(firmware, steps) == "main rom" and steps[1].padding == 24
+}
+
+test "a handler with an address follows the highest frame that it interrupts in any mode" {
+  firmware = description.read("""
+    modes x y z
+    function small 1
+    function big 9
+    function tick 4 at 32
+    start small in x z
+    start big in y
+    interrupt tick priority 1
+    """)
+
+  steps = behind_total(firmware, lay_out(firmware))
+  expect names(firmware, steps) == "big tick" and steps[1].padding == 23
+}
+
+test "the padding of a frame with an address is the room that's left beneath it" (sketch: Sketch) {
+  firmware = description.read(sketch.text())
+  addresses = sketch.lowest_addresses()
+  stacks = sketch.stacks()
+  for step in behind_total(firmware, lay_out(firmware)) {
+    frame = activation_of(firmware, step.id)
+    if sketch.fixed_address(frame.function) is none { continue }
+
+    var end = sketch.start()
+    for stack in stacks.filter(stack => stack.last() == frame) {
+      for lower in stack[..stack.size - 1].filter(lower => sketch.size(lower.function) > 0) {
+        end = max(end, addresses[lower] + sketch.size(lower.function))
+      }
+    }
+
+    expect step.padding == addresses[frame] - end
+  }
+}

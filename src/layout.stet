@@ -15,8 +15,9 @@ pub data FrameId { level: Size, function: FunctionId }
 // Where a frame lies, and why.
 pub data Place {
   address: Int,
-  rests_on: FrameId?,  // The caller, or the interrupted frame, that forces it up to its address.
-  mode: Mode,          // A mode in which it does so.
+  rests_on: FrameId?,  // The caller, or the interrupted frame, that it has to lie above.
+  mode: Mode,          // A mode in which it has to.
+  padding: Int,        // The bytes between the two.
 }
 
 // A frame's bytes have to stay where they are when the mode changes, so it takes the highest place
@@ -317,10 +318,11 @@ fn reserve(
   }
 
   address = first_fit(firmware.functions[function], floor.address)
-  place = Place { address, rests_on: floor.top, mode }
+  place = Place { address, rests_on: floor.top, mode, padding: address - floor.address }
   edit frame = frames.get_or_insert(function, Frame { modes: BitSet.new(), highest: place })
   frame.modes.add(mode)
   frame.highest.raise_to(place)
+  if firmware.functions[function].fixed_address is not none { frame.highest.tighten_to(place) }
   if firmware.functions[function].size == 0 {
     frame.by_mode.get_or_insert(mode, place).raise_to(place)
   }
@@ -328,6 +330,11 @@ fn reserve(
 
 fn Place.raise_to(edit self, other: Place) {
   if other.address > @address { self = other }
+}
+
+// Every floor beneath a fixed address gives that address, but the gap begins at the highest.
+fn Place.tighten_to(edit self, other: Place) {
+  if other.address == @address and other.padding < @padding { self = other }
 }
 
 // An empty frame isn't aligned, since its padding would push up the frames above it for nothing.
