@@ -14,10 +14,11 @@ pub data Step {
 }
 
 // The step can be taken on top of the frame below, in just the modes that it names, and it's padded
-// by less than its alignment. With nothing below, it's an entry.
+// by less than its alignment, unless it has a fixed address. With nothing below, it's an entry.
 spec fn is_real(firmware: Firmware, below: FrameId?, step: Step) -> Bool {
   function = firmware.functions.get(step.id.function) else return false
-  0 <= step.padding < function.alignment
+  0 <= step.padding
+    and (step.padding < function.alignment or function.fixed_address is not none)
     and (function.size > 0 or step.padding == 0)
     and step.is_entry == not (below is some(caller) and caller.level == step.id.level)
     and any mode: Mode { step.modes.has(mode) }

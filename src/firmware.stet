@@ -123,8 +123,8 @@ pub spec fn keeps_functions(firmware: Firmware, declared: [Function]) -> Bool {
     and every id, function in declared {
       every other in 0..id { new_ids[other] != new_ids[id] }
         and firmware.functions.get(new_ids[id]) is some(kept)
-        and (kept.name, kept.size, kept.alignment)
-          == (function.name, function.size, function.alignment)
+        and (kept.name, kept.size, kept.alignment, kept.fixed_address)
+          == (function.name, function.size, function.alignment, function.fixed_address)
         and are_renumbered(function.calls, kept.calls, new_ids)
     }
 }

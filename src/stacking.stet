@@ -31,12 +31,14 @@ pub spec fn end_by(firmware: Firmware, frames: Frames, address: Int) -> Bool {
   }
 }
 
-// No frame begins before the memory does, and each that has any bytes is aligned as it asks.
+// No frame begins before the memory does, and each that has any bytes is aligned as it asks and
+// isn't below its fixed address.
 pub spec fn are_aligned(firmware: Firmware, frames: Frames) -> Bool {
   every id, frame in frames {
     firmware.functions.get(id) is some(function)
       and frame.highest.address >= firmware.memory.start
       and (function.size == 0 or frame.highest.address % function.alignment == 0)
+      and (function.size == 0 or frame.highest.address >= (function.fixed_address else 0))
   }
 }
 

@@ -5,11 +5,13 @@ import ./guarantees { allows, can_follow, is_entry }
 import ./layout { FrameId, Frames, Place }
 import ./stacking { agree_up_to, are_well_formed, only_grows, size_of }
 
-// The address is the floor, plus just the padding that the function's alignment needs.
+// The address is the floor, or the function's fixed address if that's higher, plus just the padding
+// that its alignment needs.
 pub spec fn is_first_fit(firmware: Firmware, id: FunctionId, floor: Int, address: Int) -> Bool {
   function = firmware.functions.get(id) else return false
   if function.size == 0 { return address == floor }
-  floor <= address < floor + function.alignment and address % function.alignment == 0
+  least = if function.fixed_address is some(fixed) and fixed > floor { fixed } else { floor }
+  least <= address < least + function.alignment and address % function.alignment == 0
 }
 
 pub spec fn has_mode(frames: Frames, function: FunctionId, mode: Mode) -> Bool {

@@ -58,6 +58,7 @@ pub spec fn is_widened(declared: CallGraph, widened: CallGraph) -> Bool {
     and every id, function in declared.functions {
       kept = widened.functions[id]
       (kept.name, kept.size, kept.alignment) == (function.name, function.size, function.alignment)
+        and kept.fixed_address == function.fixed_address
         and are_widened(function.calls, kept.calls)
     }
     and every at, level in declared.levels {
