@@ -1,7 +1,9 @@
 // Finds out whether a layout has left each function with `at` at its address. The layout never puts
 // such a frame any lower, but the frames beneath it can push it up.
 import ./firmware { Firmware }
-import ./layout { FrameId, Layout }
+import ./guarantees { address_of }
+import ./layout { FrameId, Layout, lay_out }
+import ./lowest { is_safe, no_frame_could_be_lower }
 import ./report { hex }
 
 // A function whose frame at this priority can't be at its address, and the frame that's in the way.
@@ -21,8 +23,21 @@ Displaced is Shown {
   }
 }
 
-// Fails if any frame isn't at its function's fixed address.
+spec fn is_displaced(firmware: Firmware, layout: Layout, id: FrameId) -> Bool {
+  firmware.functions.get(id.function) is some(function)
+    and function.fixed_address is some(fixed)
+    and address_of(layout, id) is some(address)
+    and address != fixed
+}
+
+// Each frame of a function with `at` begins at just that address, at every priority.
+pub spec fn keeps_addresses(firmware: Firmware, layout: Layout) -> Bool {
+  every id: FrameId { not is_displaced(firmware, layout, id) }
+}
+
 pub fn check(firmware: Firmware, layout: Layout) {
+  claim succeeds == keeps_addresses(firmware, layout)
+
   id = first_displaced(firmware, layout) else return
   function = firmware.functions[id.function]
   obstacle = bytes_beneath(firmware, layout, id)
@@ -38,6 +53,12 @@ pub fn check(firmware: Firmware, layout: Layout) {
 
 // Lower levels and callers come first, so this one wasn't pushed up by another that's displaced.
 fn first_displaced(firmware: Firmware, layout: Layout) -> FrameId? {
+  claim if result is some(id) {
+    is_displaced(firmware, layout, id)
+  } else {
+    keeps_addresses(firmware, layout)
+  }
+
   for level, frames in layout.levels {
     for id, function in firmware.functions {
       address = function.fixed_address else continue
@@ -57,5 +78,25 @@ fn bytes_beneath(firmware: Firmware, layout: Layout, displaced: FrameId) -> Fram
     below = place.rests_on else panic("an address is aligned, and isn't before the memory")
     if firmware.functions[below.function].size > 0 { return below }
     place = layout.levels[below.level][below.function].place(place.mode)
+  }
+}
+
+// An address is refused only if no layout could keep it, with callees above their callers and
+// interrupts above what they interrupt. A description can't give an empty function an address.
+pub proof fn refusal_is_forced(firmware: Firmware, other: Layout) {
+  require is_safe(firmware, other), keeps_addresses(firmware, other)
+  require every function in firmware.functions {
+    function.size > 0 or function.fixed_address is none
+  }
+
+  claim if lay_out(firmware) returns layout { keeps_addresses(firmware, layout) }
+
+  if lay_out(firmware) returns layout {
+    prove every id: FrameId { not is_displaced(firmware, layout, id) } by {
+      if is_displaced(firmware, layout, id) {
+        no_frame_could_be_lower(firmware, other, id)
+        prove not is_displaced(firmware, other, id)
+      }
+    }
   }
 }

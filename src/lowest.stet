@@ -40,7 +40,7 @@ pub proof fn frames_are_for_what_can_run(firmware: Firmware, mode: Mode, id: Fra
 
 // The frames are aligned, in the memory and not below their fixed addresses, and each lies above
 // all that can be active beneath it.
-spec fn is_safe(firmware: Firmware, layout: Layout) -> Bool {
+pub spec fn is_safe(firmware: Firmware, layout: Layout) -> Bool {
   every frames in layout.levels { are_aligned(firmware, frames) } and every mode: Mode {
     every stack: Stack {
       if can_be_active(firmware, mode, stack.frames) { keeps_apart(firmware, layout, stack.frames) }

@@ -144,6 +144,11 @@ fn main() -> u8 {
       }
   }
 
+  // No map, chain or symbol is made of a layout that has moved a function from its fixed address.
+  claim before report.memory_map(firmware, placed) { fixed.keeps_addresses(firmware, placed) }
+  claim before report.longest_chain(firmware, placed) { fixed.keeps_addresses(firmware, placed) }
+  claim before emit.text(firmware, placed, _, _) { fixed.keeps_addresses(firmware, placed) }
+
   // With --emit, only those symbols are printed, and the command succeeds only if they were.
   claim before print(printed) {
     not is_emitting() or any emit.text returned symbols { symbols == printed }

@@ -1,6 +1,7 @@
 // Decides which symbols a firmware's build gets for each function, and what they stand for.
 import ./as_declared { priorities_rise }
 import ./firmware { Firmware, FunctionId }
+import ./fixed { keeps_addresses }
 import ./guarantees { address_of }
 import ./layout { FrameId, Layout }
 
@@ -121,6 +122,27 @@ fn symbols_of(firmware: Firmware, layout: Layout, id: FunctionId) -> List<Symbol
   if locations.size == 1 { symbols.push(:only_frame(locations[0])) }
   symbols.push(:selector(locations))
   symbols
+}
+
+// No symbol gives a function with `at` any other address.
+pub proof fn symbols_keep_addresses(firmware: Firmware, layout: Layout) {
+  require keeps_addresses(firmware, layout)
+
+  claim if by_function(firmware, layout) returns groups {
+    every group in groups {
+      if firmware.functions[group.function].fixed_address is some(address) {
+        every symbol in group.symbols { gives_only(symbol, address) }
+      }
+    }
+  }
+}
+
+spec fn gives_only(symbol: Symbol, address: Int) -> Bool {
+  match symbol {
+    :size(_) | :alignment(_) => true
+    :frame(location) | :only_frame(location) => location.address == address
+    :selector(locations) => every location in locations { location.address == address }
+  }
 }
 
 spec fn underscored(declared: [u8]) -> [u8] {
