@@ -41,12 +41,27 @@ spec fn bytes_in(firmware: Firmware, steps: [Step]) -> Int {
   steps.sum(step => step.padding + size_of(firmware, step.id.function))
 }
 
-// The chain is made of real calls and interrupts, and accounts for every byte of the total.
+// The step's padding reaches from the end of the chain beneath it up to just its frame's address.
+spec fn is_padded_from(firmware: Firmware, layout: Layout, step: Step, height: Int) -> Bool {
+  size_of(firmware, step.id.function) == 0
+    or guarantees.address_of(layout, step.id) == firmware.memory.start + height + step.padding
+}
+
+spec fn matches_map(firmware: Firmware, layout: Layout, steps: [Step]) -> Bool {
+  every at, step in steps {
+    is_padded_from(firmware, layout, step, bytes_in(firmware, steps[..at]))
+  }
+}
+
+// The chain is made of real calls and interrupts, puts each frame where the map does, and accounts
+// for every byte of the total.
 pub proof fn chain_explains_total(firmware: Firmware) {
   claim if lay_out(firmware) returns layout {
     if behind_total(firmware, layout) returns steps {
       if layout.total(firmware) returns total {
-        are_real(firmware, steps) and bytes_in(firmware, steps) == total
+        are_real(firmware, steps)
+          and bytes_in(firmware, steps) == total
+          and matches_map(firmware, layout, steps)
       }
     }
   }
@@ -82,6 +97,8 @@ pub fn behind_total(firmware: Firmware, layout: Layout) -> List<Step> {
     are_real(firmware, result) and bytes_in(firmware, result) == layout.total(firmware)
   }
 
+  claim if is_tight(firmware, layout.levels) { matches_map(firmware, layout, result) }
+
   top = layout.top(firmware) else return []
   var steps = List<Step>(), next: FrameId? = top
   var mode = layout.levels[top.level][top.function].highest.mode
@@ -92,6 +109,12 @@ pub fn behind_total(firmware: Firmware, layout: Layout) -> List<Step> {
         and (if next is some(current) { guarantees.is_active_in(layout, current, mode) })
         and (steps.is_empty() or is_real(firmware, next, steps[steps.size - 1]))
         and every at in 1..steps.size { is_real(firmware, steps[at].id, steps[at - 1]) }
+    }
+
+    invariant if is_tight(firmware, layout.levels) {
+      every at, step in steps {
+        is_padded_from(firmware, layout, step, total - bytes_in(firmware, steps[..at + 1]))
+      }
     }
 
     place = layout.levels[id.level][id.function].place(mode)
@@ -113,7 +136,25 @@ pub fn behind_total(firmware: Firmware, layout: Layout) -> List<Step> {
     mode = place.mode
   }
 
+  prove every at in 0..steps.size {
+    bytes_in(firmware, steps.reversed()[..at]) + bytes_in(firmware, steps[..steps.size - at])
+      == bytes_in(firmware, steps)
+  } by {
+    ends_add_up(firmware, steps, at)
+  }
+
   steps.reversed()
+}
+
+// The last `count` steps, in reverse, have the bytes that the others don't.
+proof fn ends_add_up(firmware: Firmware, steps: [Step], count: Int) {
+  require 0 <= count <= steps.size
+
+  claim bytes_in(firmware, steps.reversed()[..count])
+      + bytes_in(firmware, steps[..steps.size - count])
+    == bytes_in(firmware, steps)
+
+  if count > 0 { ends_add_up(firmware, steps, count - 1) }
 }
 
 // A frame keeps its bytes in every mode, so one mode can push up a frame that another builds on.
