@@ -136,25 +136,13 @@ pub fn behind_total(firmware: Firmware, layout: Layout) -> List<Step> {
     mode = place.mode
   }
 
+  // The loop counted each step's height down from the total, and the claim counts it up from 0.
   prove every at in 0..steps.size {
     bytes_in(firmware, steps.reversed()[..at]) + bytes_in(firmware, steps[..steps.size - at])
       == bytes_in(firmware, steps)
-  } by {
-    ends_add_up(firmware, steps, at)
   }
 
   steps.reversed()
-}
-
-// The last `count` steps, in reverse, have the bytes that the others don't.
-proof fn ends_add_up(firmware: Firmware, steps: [Step], count: Int) {
-  require 0 <= count <= steps.size
-
-  claim bytes_in(firmware, steps.reversed()[..count])
-      + bytes_in(firmware, steps[..steps.size - count])
-    == bytes_in(firmware, steps)
-
-  if count > 0 { ends_add_up(firmware, steps, count - 1) }
 }
 
 // A frame keeps its bytes in every mode, so one mode can push up a frame that another builds on.

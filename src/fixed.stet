@@ -93,10 +93,7 @@ pub proof fn refusal_is_forced(firmware: Firmware, other: Layout) {
 
   if lay_out(firmware) returns layout {
     prove every id: FrameId { not is_displaced(firmware, layout, id) } by {
-      if is_displaced(firmware, layout, id) {
-        no_frame_could_be_lower(firmware, other, id)
-        prove not is_displaced(firmware, other, id)
-      }
+      if is_displaced(firmware, layout, id) { no_frame_could_be_lower(firmware, other, id) }
     }
   }
 }
