@@ -69,3 +69,28 @@ chain_of_switches 0 | "$PROGRAM" > out
 chain_of_switches 1 | "$PROGRAM" > expected
 expect_text out 'Total: 20,007 bytes'
 cmp out expected
+
+# Each of 100,000 functions stays at its address, a byte above its caller, up to the last address
+# that there is. The first argument is the size of the one in the middle.
+fixed_chain() {
+  awk -v middle="$1" 'BEGIN {
+    first = 4294967296 - 400000
+    printf "memory %.0f 0xffffffff\nstart f0\n", first
+    for (i = 0; i < 100000; i++) {
+      printf "function f%d %d at %.0f\n", i, i == 50000 ? middle : 3, first + 4 * i + 1
+      if (i > 0) print "call f" i - 1 " -> f" i
+    }
+  }'
+}
+fixed_chain 3 | "$PROGRAM" > out
+expect_text out 'Total: 400,000 bytes, from 0xfff9e580 to 0xffffffff'
+[ "$(grep -c '^ *1  *3 ' out)" = 100000 ]
+fixed_chain 3 | "$PROGRAM" --emit linker > out
+expect_text out 'OVL_AT_f99999 = 0xfffffffd;'
+
+# Once that one outgrows its room, all above it are pushed up, but only the first is named.
+code=0
+fixed_chain 5 | "$PROGRAM" > out 2> err || code=$?
+[ "$code" = 1 ]
+[ ! -s out ]
+expect_text err "\`f50001\` can't be at 0xfffcf2c5"
