@@ -26,7 +26,7 @@
 10. Symbols are printed only for a layout that fits and has passed its check. With `--emit`, nothing
     goes to standard output before that.
 11. No map or symbol ever gives a function with `at` any other address.
-12. `at` changes nothing in the report or the symbols of a description that doesn't use it.
+12. A description without `at` gets the report and symbols that it got before there was `at`.
 
 ## Other rules
 - A description with `switch` lines gets the report and exit code that it would get without them, if

@@ -44,7 +44,7 @@ The lines can come in any order, and `#` begins a comment. Numbers are decimal, 
 |-|-|
 | `memory FIRST LAST` | The addresses that frames may use. Without this line, they're 0 to 0xffffffff. |
 | `modes MODE...` | Modes, of which just one holds at a time. |
-| `function NAME BYTES [align BYTES]` | A function and the size of its local storage. An alignment is a power of two. |
+| `function NAME BYTES [align BYTES] [at ADDRESS]` | A function and the size of its local storage. An alignment is a power of two. With `at`, its frame begins at exactly ADDRESS. |
 | `call CALLER -> CALLEE... [in MODE...]` | Calls that a function may make. List those through pointers too. |
 | `start NAME [in MODE...]` | Code that runs outside any interrupt, at priority 0. |
 | `interrupt NAME priority NUMBER [in MODE...]` | An interrupt's handler, with a priority of 1 or more. |
@@ -76,6 +76,39 @@ the switches out of B, until nothing more changes.
 Here the calls of `control` and `open_session` gain diagnostics, so `tester` is placed above them. The
 call of `filter` doesn't. The report is the one that you'd get by adding those modes to the `in` lists
 yourself, so its map and its chain show them.
+
+### Keeping a frame at an address
+Code that can't be rebuilt, such as the chip maker's flash routine, needs its frame to stay put.
+
+    memory 0x2000 0x20ff
+    function main 8
+    function program 10
+    function rom_write 16 at 0x2040
+    function verify 6
+    start main
+    call main -> program
+    call program -> rom_write
+    call rom_write -> verify
+
+What `rom_write` calls and what interrupts it go above it. Every other frame is placed as usual, so it
+may use the gap beneath. In the chain, that gap is the frame's padding, and it counts toward the total:
+
+    Padding  Bytes  Sum  Step
+          0      8    8  start main
+          0     10   18    -> program
+         46     16   80    -> rom_write
+          0      6   86    -> verify
+
+ADDRESS has to be below 2^32, a multiple of the function's alignment, and not before the memory, and the
+function can't have 0 bytes. That goes even for one that's never called, though it gets no frame and
+its address reserves nothing.
+
+The frame's callers, and whatever it interrupts, have to end below ADDRESS. If they don't, the
+description is refused, and the frame is never moved. If `program` grew to 60 bytes, you'd get:
+
+    overlay: `rom_write` can't be at 0x2040: at priority 0 it has to lie above `program` at priority 0, whose last byte is 0x2043
+
+So a function with `at` can run at two priorities only if no mode lets it run at both.
 
 ## Building the firmware
     overlay [--emit header|linker] [--prefix WORD] [FILE]
@@ -174,7 +207,7 @@ SECTIONS { .frames OVL_START (NOLOAD) : { . += OVL_TOTAL; } }
 | Exit code | Meaning |
 |-|-|
 | 0 | The layout was printed, and passed its check. |
-| 1 | The description has a mistake or recursion, or its frames don't fit in the memory. With `--emit`, also if two functions have the same NAME. |
+| 1 | The description has a mistake or recursion, an `at` can't be kept, or its frames don't fit in the memory. With `--emit`, also if two functions have the same NAME. |
 | 2 | The command line is wrong, or the input can't be read. |
 | 3 | The output couldn't be written. |
 | 4 | The layout failed its check, which would be a bug in `overlay`. |
@@ -198,21 +231,27 @@ and end with the layout, the chain and the symbols, before they're turned into t
   call or entry has gained a mode that this could do without (src/switches.stet). The points below are
   about the description with those modes added.
 - **Nothing that was declared is lost.** Sorting and renumbering keep every function, size, alignment,
-  call, entry, priority and mode, and add none (src/firmware.stet).
+  `at`, call, entry, priority and mode, and add none (src/firmware.stet).
 - **Recursion.** Every cycle of calls is refused. Nothing else is refused as recursion, and the cycle
   that's named is really there (src/firmware.stet).
 - **No sharing.** Whatever the declared calls and entries let run has a frame, and two frames that can
   be active together never share a byte. That includes a function's frames at two priorities.
   src/as_declared.stet says what can be active together.
 - **No waste.** Only what can run has a frame, with just the modes in which it can. No frame's bytes
-  could be lower in any aligned layout that gives them one address in all modes, and keeps callees
-  above their callers and interrupts above what they interrupt, wherever it puts the frames of 0
-  bytes (src/lowest.stet). A layout that put frames in another order might be smaller.
+  could be lower in any aligned layout that gives them one address in all modes, puts none below its
+  `at`, and keeps callees above their callers and interrupts above what they interrupt, wherever it
+  puts the frames of 0 bytes (src/lowest.stet). A layout that put frames in another order might be
+  smaller.
+- **Given addresses.** A map, a chain or symbols are made only of a layout in which every frame of a
+  function with `at` begins at just that address (src/main.stet), and no symbol gives it another
+  (src/symbols.stet). An `at` is refused as one that can't be kept only if no such layout as in the
+  point above could keep them all (src/fixed.stet).
 - **The total.** No frame has a byte past it, and unless it's 0, some frame ends just there.
 - **The chain.** It begins with an entry, and each later step is a call or an interrupt that's allowed
   on top of the one before, in just the modes that it names. Its sizes and padding add up to the total,
-  and each padding is less than its frame's alignment. It counts as mixing modes exactly when no one
-  mode can run all of it (src/chain.stet).
+  and bring each frame that has bytes to its address in the layout. Each padding is less than its
+  frame's alignment, unless the function has `at`. It counts as mixing modes exactly when no one mode
+  can run all of it (src/chain.stet).
 - **The memory.** No frame begins before the memory does, and each that has any bytes is aligned as it
   asks. A map is made only of the layout that these proofs are about, and only if no frame has a byte
   past the memory's end.
@@ -241,6 +280,9 @@ and end with the layout, the chain and the symbols, before they're turned into t
 - Printing the report is only tested. The map, the "Never called" line, the total and the chain are
   compared with a slow model that lists every possible stack of small generated firmware. The Overlay
   column and the messages have only examples.
+- That a frame with `at` follows the highest frame beneath it in the chain is only tested, against the
+  slow model. The mistakes in an ADDRESS, and which frames are named when one can't be kept, have only
+  examples.
 - Writing the symbols out as lines is only tested. So are the values of `OVL_START` and `OVL_TOTAL`, the
   order of a function's symbols, and which it gets besides those for its frames. Both forms are compared
   in full with the slow model, with and without switches, and 160,000 frames' symbols with their map.
