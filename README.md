@@ -244,8 +244,8 @@ and end with the layout, the chain and the symbols, before they're turned into t
   smaller.
 - **Given addresses.** A map, a chain or symbols are made only of a layout in which every frame of a
   function with `at` begins at just that address (src/main.stet), and no symbol gives it another
-  (src/symbols.stet). An `at` is refused as one that can't be kept only if no such layout as in the
-  point above could keep them all (src/fixed.stet).
+  (src/symbols.stet). The layout keeps them all whenever any layout of the kind in the point above
+  could (src/fixed.stet). That assumes that no function of 0 bytes has `at`, which reading refuses.
 - **The total.** No frame has a byte past it, and unless it's 0, some frame ends just there.
 - **The chain.** It begins with an entry, and each later step is a call or an interrupt that's allowed
   on top of the one before, in just the modes that it names. Its sizes and padding add up to the total,
