@@ -221,56 +221,53 @@ standard error. A write that fails can still leave part of the symbols, so have 
 other exit code.
 
 ## What's proved
-The proofs begin with the functions, calls, entries and switches that were read from the description,
-and end with the layout, the chain and the symbols, before they're turned into text.
-- **No sharing across switches.** Whatever comes to run has a frame, and two frames that are active
-  together never share a byte, after any number of declared calls, interrupts, returns and switches.
-  src/switching.stet says what the firmware may do.
-- **Switches add just what they call for.** They change nothing but the modes of calls and entries,
-  and take none away. Whatever can be in progress at a switch is then allowed in its new mode, and no
-  call or entry has gained a mode that this could do without (src/switches.stet). The points below are
-  about the description with those modes added.
-- **Nothing that was declared is lost.** Sorting and renumbering keep every function, size, alignment,
-  `at`, call, entry, priority and mode, and add none (src/firmware.stet).
+The proofs cover the steps between reading and printing: adding the switches' modes, sorting the calls,
+and working out the layout, the chain and the symbols. Reading the description, passing all of it to
+those steps, and printing their answers are only tested.
+- **No sharing.** Whatever can run has a frame, and two frames that are active together never share a
+  byte, after any number of declared calls, interrupts, returns and switches. That includes one
+  function's frames at two priorities (src/switching.stet, src/as_declared.stet).
+- **Switches.** Whatever can be in progress at a switch becomes allowed in the new mode. No other call
+  or entry gains a mode, and nothing else changes (src/switches.stet). The points below count the added
+  modes as if you had written them.
+- **Sorting loses nothing.** It keeps every function, size, alignment, `at`, call, entry, priority and
+  mode, and adds none (src/firmware.stet).
 - **Recursion.** Every cycle of calls is refused. Nothing else is refused as recursion, and the cycle
   that's named is really there (src/firmware.stet).
-- **No sharing.** Whatever the declared calls and entries let run has a frame, and two frames that can
-  be active together never share a byte. That includes a function's frames at two priorities.
-  src/as_declared.stet says what can be active together.
-- **No waste.** Only what can run has a frame, with just the modes in which it can. No frame's bytes
-  could be lower in any aligned layout that gives them one address in all modes, puts none below its
-  `at`, and keeps callees above their callers and interrupts above what they interrupt, wherever it
-  puts the frames of 0 bytes (src/lowest.stet). A layout that put frames in another order might be
-  smaller.
-- **Given addresses.** A map, a chain or symbols are made only of a layout in which every frame of a
-  function with `at` begins at just that address (src/main.stet), and no symbol gives it another
-  (src/symbols.stet). The layout keeps them all whenever any layout of the kind in the point above
-  could (src/fixed.stet). That assumes that no function of 0 bytes has `at`, which reading refuses.
-- **The total.** No frame has a byte past it, and unless it's 0, some frame ends just there.
-- **The chain.** It begins with an entry, and each later step is a call or an interrupt that's allowed
-  on top of the one before, in just the modes that it names. Its sizes and padding add up to the total,
-  and bring each frame that has bytes to its address in the layout. Each padding is less than its
-  frame's alignment, unless the function has `at`. It counts as mixing modes exactly when no one mode
-  can run all of it (src/chain.stet).
-- **The memory.** No frame begins before the memory does, and each that has any bytes is aligned as it
-  asks. A map is made only of the layout that these proofs are about, and only if no frame has a byte
-  past the memory's end.
-- **The check.** It's run on the layout that's printed (src/main.stet). Once the simulated calls have
-  all returned, damage has been reported if any two frames that were active together shared a byte,
-  and not otherwise (src/machine.stet). The check passes only if they've all returned without any.
-  Apart from `--help`, the command exits with 0 only after the check has passed, and it exits with 4
-  exactly when the check fails.
+- **No waste.** Only what can run has a frame, and only in the modes in which it can. No frame that has
+  bytes could be lower without breaking a rule of placement (src/lowest.stet). Those rules are that
+  callees lie above their callers, interrupts lie above what they interrupt, and each frame is aligned,
+  has one address in all modes, and isn't below its `at` or the memory. Frames in another order might
+  need fewer bytes.
+- **Given addresses.** No map, chain or symbol puts a function with `at` anywhere else (src/main.stet,
+  src/symbols.stet). A valid address is refused only if the rules of placement leave no way to keep
+  every `at` (src/fixed.stet).
+- **The total.** It reaches exactly to the highest byte of any frame, or is 0 if none has any
+  (src/layout.stet).
+- **The memory.** No frame begins before the memory, and each that has bytes is aligned as it asks. A
+  map or symbols are made only if no frame has a byte past the memory's end (src/layout.stet,
+  src/main.stet).
+- **The chain.** It begins with a `start` or an interrupt, and each later step is a call or an interrupt
+  that can follow the one before, in just the modes that it names. Its sizes and padding add up to the
+  total, and bring each frame that has bytes to its address. Padding is less than the frame's alignment,
+  unless the function has `at`. The chain counts as mixing modes exactly when no one mode can run all
+  of it (src/chain.stet).
+- **The check.** It's run on the same layout that the map or the symbols are made from. It finds damage
+  exactly when two frames that it made active together shared a byte (src/machine.stet). Once the
+  command begins reading a description, it exits with 0 only if the check has passed, and with 4 exactly
+  when the check fails (src/main.stet).
 - **The symbols' values.** Every frame that has bytes has a symbol. Each address in a function's symbols
-  is the layout's for that function and priority, and each size and alignment is the function's. A
-  selector has all of its function's frames, and only a function with just one frame can get `OVL_AT_`
-  (src/symbols.stet).
-- **The symbols' names.** Two functions with the same NAME are always refused, and a pair that's named
-  really has one NAME (src/symbols.stet). No two of the functions' symbols are spelled alike, and none
-  is spelled like `OVL_START`, `OVL_TOTAL`, `OVL_H` or `OVL_NO_FRAME`, with any one prefix
-  (src/emit.stet).
-- **When symbols are printed.** They're made only of the layout that these proofs are about, once it
-  fits and has passed its check. Apart from `--help`, nothing else goes to standard output with
-  `--emit`, and the command exits with 0 only if they were printed (src/main.stet).
+  is the layout's for that function and priority, and each size and alignment is the function's.
+  `OVL_FOR_` lists all of its function's frames, and only a function with just one frame can get
+  `OVL_AT_` (src/symbols.stet).
+- **The symbols' names.** Two functions with the same NAME are always refused, and the two that are
+  named really do clash (src/symbols.stet). With any one prefix, no two of the functions' symbols are
+  spelled alike, and none is spelled like `OVL_START`, `OVL_TOTAL`, `OVL_H` or `OVL_NO_FRAME`
+  (src/emit.stet). Two prefixes can still clash if one extends the other, as `A_SIZE` does `A`.
+- **When symbols are printed.** With `--emit`, nothing but the symbols or `--help` goes to standard
+  output, and the symbols go only once the layout fits and has passed its check (src/main.stet). Exit
+  code 0 should mean that they were all written. It's proved that the write was tried, and only tested
+  that a failed write is noticed.
 
 ## What's only tested, or checked on each run
 - Reading the description is only tested, and a misread line would get past both the proofs and the
