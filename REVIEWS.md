@@ -1,5 +1,89 @@
 # Reviews
 
+## 2027-01-07, at a3d79d8, a second look
+**Two bugs found, both in how README.md says to use `--emit linker`.** The addresses that `overlay` prints
+are right. But firmware that's built from them as README.md says can be wrong, and no tool warns of it.
+Both were seen on x86-64, with gcc 12.2 and GNU ld 2.40. No controller's compiler was at hand.
+
+### Bug 1: the linker script that "reserves the bytes" lets globals lie on the frames
+Run `overlay --emit linker examples/brakes.txt > frames.ld`. Put README.md's two lines, unchanged, in a
+script that has the usual `MEMORY` regions, with the frames at the start of RAM:
+
+```ld
+MEMORY { FLASH (rx) : ORIGIN = 0x10000, LENGTH = 64K  RAM (rw) : ORIGIN = 0x2000, LENGTH = 4K }
+INCLUDE frames.ld
+SECTIONS { .frames OVL_START (NOLOAD) : { . += OVL_TOTAL; } }
+SECTIONS { .text : { *(.text) } > FLASH  .data : { *(.data) } > RAM AT> FLASH }
+```
+
+With that as fw.ld, and `int g = 5; void _start(void) {}` as g.c:
+
+    gcc -fno-pie -fno-asynchronous-unwind-tables -c g.c && ld -T fw.ld g.o -o fw && nm fw
+
+- **Right:** `g` lies outside 0x2000 to 0x204f, or the link fails. README.md says that these lines
+  reserve those bytes.
+- **Seen:** ld prints nothing and exits with 0, and `g` and `OVL_AT_main` are both 0x2000. So `main`'s
+  frame overwrites the global.
+
+It's the same for `.bss`, with `--fatal-warnings`, and with the two lines first or last in the script.
+ld was silent whenever a section began at the frames' first address. It refused the other overlaps that
+were tried.
+
+### Bug 2: frames that are declared `extern` give wrong answers once the C is optimised
+Make frames.ld from this description, by `--emit linker`. It rightly gives `a` and `b` one address.
+
+    memory 0x20000000 0x200000ff
+    function run 0
+    function a 8 align 4
+    function b 8 align 4
+    start run
+    call run -> a b
+
+Declare the frames as README.md's "A linker script" says. This code keeps all of its rules for firmware:
+
+```c
+struct a_frame { int v[2]; };
+struct b_frame { int v[2]; };
+extern struct a_frame OVL_AT_a;
+extern struct b_frame OVL_AT_b;
+static int a(int i) { OVL_AT_a.v[0] = 1;  OVL_AT_a.v[1] = 2;  return OVL_AT_a.v[i]; }
+static int b(int i) { OVL_AT_b.v[0] = 10; OVL_AT_b.v[1] = 20; return OVL_AT_b.v[i]; }
+int run(int i) { int x = a(i); int y = b(i); return x + y; }
+```
+
+With that as f.c, and a main.c that maps a page at 0x20000000 by `mmap` and prints `run(0)`:
+
+    gcc -Wall -Wextra -O2 -fno-pie -no-pie f.c main.c frames.ld -o fw && ./fw
+
+- **Right:** 11, which is 1 + 10. `a` returns before `b` begins, so neither should see the other's bytes.
+- **Seen:** 20, with no warning, at `-O1`, `-O2`, `-O3` and `-Os`, and with `-fno-strict-aliasing` too.
+  `a` returns what `b` wrote. So the built code has two frames in use together on the same bytes, which
+  SPEC.md rules out.
+
+It's 11 at `-O0`, with the header's addresses, or with `volatile` frames. It's easy to miss: of 300
+generated programs, one went wrong with the linker's form, and only at `-Os`. None did with the header.
+
+### What else was tried
+All of it ran on the built program, and found nothing wrong.
+- 10,000 random descriptions with switches, run as state machines that make each call, interrupt, return
+  and switch, and add no modes to any line. No two active frames shared a byte in their 229,010 states.
+  Some had over 64 or 128 modes.
+- Input and output that stall for 130 s, pipes that don't block, signals while reading or writing, and a
+  limit on the file's size. The output was whole, or else the exit code wasn't 0.
+- Odd spellings of the options, odd file names, Unicode spaces and line separators, and numbers as C
+  writes them.
+- 5,000 functions and 50,000 calls, with 255 priorities (4 s) or 256 modes (11 s).
+
+### More gaps, for the owner to decide
+None of these breaks a stated rule. Each was seen. A `/` stands for a new line.
+- **Two `modes` lines make one set.** An engineer may mean `modes driving diagnostics / modes cold warm`
+  as two separate choices. But then `call main -> control in driving` and
+  `interrupt heater priority 1 in cold` put `heater` on `control`'s bytes, and the report says "Checked".
+  README.md doesn't say what a second line means.
+- **A large frame with many callers makes the check slow.** 5,000 functions with 16 priorities and 8 modes
+  took 7 s when each called one function of 64 KB, and 104 s when it had 1 MB. That's more memory than a
+  small controller has, but README.md's times don't mention the frames' sizes.
+
 ## 2027-01-07, at d9da961, after `at` was added
 **No bug found.**
 
