@@ -125,4 +125,61 @@ END
 printf '11\n3\n' > expected
 expect_answers 'the two examples'
 
+# Generated firmware has to answer just as it does with its frames on the stack. Each run calls
+# three functions of its own, which may call each other, with or without a loop and changes of mode.
+awk '
+function below(n) { seed = seed * 16807 % 2147483647; return int(seed / 256) % n }
+function one_of(choices,  parts) { return parts[1 + below(split(choices, parts, "|"))] }
+function call(name) { return name "(priority, " one_of("i|k|k + 1|1") ")" }
+
+function define(name, callee,  type, size) {
+  type = one_of("unsigned char|short|int|long|float|double")
+  size = one_of("1|2|4")
+  print "function " name " 32 align 8" > "description"
+  print "struct " name "_frame { " type " v[" size "]; };"
+  print "static inline " type " " name "(int priority, int i) {\n  FRAME(" name ")\n  int k;"
+  print "  for (k = 0; k < " size "; k++) frame->v[k] = k + " below(9) one_of("| + i") ";"
+  if (callee) {
+    print "call " name " -> " callee > "description"
+    print "  long inner = " call(callee) ";\n  frame->v[0] += inner;"
+  }
+  print one_of("|  frame->v[i % " size "] += 3;|  while (k--) frame->v[0] += frame->v[k];")
+  print "  return frame->v[" one_of("0|i % " size) "];\n}"
+}
+
+BEGIN {
+  seed = 1
+  print "memory 0x20000000 0x20000fff\nmodes driving diagnostics" > "description"
+  print "function tester 96 align 8\ninterrupt tester priority 1 in diagnostics" > "description"
+  print "struct tester_frame { long v[12]; };"
+  print "void tester(int priority) { FRAME(tester) for (int k = 0; k < 12; k++) frame->v[k] = -1; }"
+
+  for (n = 0; n < 60; n++) {
+    run = "run" n
+    runs = runs run ", "
+    define("c" n)
+    define("b" n, one_of("||c" n))
+    define("a" n, one_of("||b" n))
+    print "function " run " 0\nstart " run > "description"
+    print "call " run " -> a" n " b" n " c" n " in driving" > "description"
+    print "switch " run " to diagnostics\nswitch " run " to driving" > "description"
+    print "static long " run "(int priority, int i) {\n  long answer = 0;\n  int k = i;"
+    print one_of("|  for (; k < i + 2; k++)") "  {"
+    for (step = 0; step < 3; step++) {
+      print "    long x" step " = " call(one_of("a|b|c") n) ";"
+      print one_of("|    IS_DIAGNOSING = 1; IS_DIAGNOSING = 0;")
+    }
+    print "    answer += " one_of("x0 + x1 + x2|x0 * x1 - x2|(k ? x0 : x1) + x2") ";"
+    print "  }\n  return answer;\n}"
+  }
+
+  print "long (*const runs[])(int, int) = { " runs "0 };"
+}' > firmware.c
+
+echo '#define FRAME(f) struct f##_frame local, *frame = &local;' > stack.h
+cc -include board.h -include stack.h firmware.c board.o -o fw
+./fw > expected
+[ "$(wc -l < expected)" = 60 ]
+expect_answers 'the 60 generated runs'
+
 exit $code
