@@ -130,6 +130,22 @@ A function that's never called gets a comment, and no symbols. `--prefix` replac
 symbol, the guard and `OVL_NO_FRAME`, so that two cores' layouts can meet in one build. It's an ASCII
 letter followed by any letters, digits or `_`.
 
+The C and the linker script below were tried with gcc 12.2 and GNU ld 2.40 on x86-64, at `-O0` to
+`-O3`, `-Os`, `-Oz`, `-Og` and `-Ofast`. Nothing is promised of any other compiler, linker or processor.
+
+### Frames have to be `volatile`
+The compiler doesn't know who else uses a frame's bytes. Without `volatile`, in either form, optimised
+firmware can get wrong answers with no warning:
+- It takes two `extern` frames for separate objects, and mixes up their reads and writes. If `a` should
+  return 1 from its frame, and then `b` 10 from the same bytes, their sum can be 20 from `-O1` up, and
+  not 11.
+- It takes a frame to still hold what the last call left there, and skips writing that again, though an
+  interrupt in another mode has used the bytes since.
+
+So declare every frame `volatile`, as the examples do, and every pointer into one too. Don't cast that
+away, or pass a frame to a function such as `memcpy`. `-Wcast-qual -Werror` refuses both. The write that
+changes the mode has to be `volatile` as well, so that it stays in order with the frames'.
+
 ### A header
 `overlay --emit header examples/brakes.txt > frames.h` writes this, with more functions at each `...`:
 
@@ -168,7 +184,7 @@ _Static_assert(_Alignof(struct filter_frame) <= OVL_ALIGN_filter, "filter needs 
 
 /* This runs at two priorities, so it's told which. */
 void filter(int priority) {
-  struct filter_frame *frame = (void *)(uintptr_t)OVL_FOR_filter(priority);
+  volatile struct filter_frame *frame = (void *)(uintptr_t)OVL_FOR_filter(priority);
   frame->taps[0] = 0;
 }
 
@@ -176,11 +192,15 @@ struct control_frame { int32_t pressures[6]; };
 _Static_assert(sizeof(struct control_frame) <= OVL_SIZE_control, "control has outgrown its frame");
 
 void control(void) {
-  struct control_frame *frame = (void *)OVL_AT_control;
+  volatile struct control_frame *frame = (void *)OVL_AT_control;
   frame->pressures[0] = 0;
   filter(0);
 }
 ```
+
+If the memory begins at 0, as it does without a `memory` line, compile with
+`-fno-delete-null-pointer-checks`. Otherwise gcc takes a frame at 0 for a null pointer, and compiles its
+function into a trap.
 
 ### A linker script
 `overlay --emit linker examples/brakes.txt > frames.ld` writes:
@@ -195,8 +215,21 @@ void control(void) {
     OVL_AT_control = 0x2008;
     ...
 
-C can then declare `extern struct control_frame OVL_AT_control;`, in a file that doesn't include the
-header. Your own linker script reserves the bytes:
+C can then declare a frame by its symbol, in a file that doesn't include the header:
+
+```c
+#include <stdint.h>
+
+struct control_frame { int32_t pressures[6]; };
+extern volatile struct control_frame OVL_AT_control;
+
+void control(void) {
+  OVL_AT_control.pressures[0] = 0;
+}
+```
+
+That doesn't check the struct's size or alignment, so keep the header's two `_Static_assert`s for it in
+another file. Your own linker script reserves the bytes:
 
 ```ld
 INCLUDE frames.ld
@@ -285,6 +318,9 @@ those steps, and printing their answers are only tested.
   in full with the slow model, with and without switches, and 160,000 frames' symbols with their map.
   test/firmware.sh builds C from both forms, if there's a C compiler and a GNU linker. Reading the
   options has only examples.
+- That firmware which is built as this page shows keeps its frames intact is only tested.
+  test/optimised.sh takes its declarations from this page, and compares generated firmware with the same
+  code on the stack, at each level of optimisation, with an interrupt wherever the mode allows one.
 - Which calls the simulation makes is only tested. Each run makes every call that can happen, in each
   mode and at each priority, and then up to 1,000 random stacks. That doesn't cover every path, and with
   a hundred functions it can miss an overlap between frames that are two calls apart. So it's the

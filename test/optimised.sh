@@ -2,7 +2,8 @@
 # Runs firmware whose frames are declared as README.md shows, at every level of optimisation.
 set -eu
 
-readme="$(dirname "$0")/../README.md"
+project="$(dirname "$0")/.."
+readme="$project/README.md"
 
 if [ "$(uname -sm)" != 'Linux x86_64' ] || ! cc -Wl,--version 2> /dev/null | grep -q GNU; then
   echo 'this needs x86-64 Linux, a C compiler and a GNU linker' > "$SKIP_FILE"
@@ -181,5 +182,24 @@ cc -include board.h -include stack.h firmware.c board.o -o fw
 ./fw > expected
 [ "$(wc -l < expected)" = 60 ]
 expect_answers 'the 60 generated runs'
+
+# README.md's examples compile as they stand, with the options that it names.
+options='-O2 -Wcast-qual -Werror -fno-delete-null-pointer-checks'
+"$PROGRAM" --emit header "$project/examples/brakes.txt" > frames.h
+awk '/^```/ { file = /^```c$/ ? "example" ++count ".c" : ""; next } file { print > file }' "$readme"
+cc $options -Wall -Wextra -c example1.c example2.c
+
+# Those options refuse a pointer that loses `volatile`, and keep a frame at 0 from becoming a trap.
+printf 'function a 4\nstart a\n' | "$PROGRAM" --emit header > frames.h
+compile() {
+  echo "struct a_frame { int v; }; void a(void) { FRAME(a) $1; }" > a.c
+  cc $options -include string.h -include address.h -S a.c 2> err
+}
+
+compile 'frame->v = 1'
+if grep -q ud2 a.s || compile '*(int *)&frame->v = 1' || compile 'memset(frame, 0, 4)'; then
+  echo "README.md's options don't do what it says"
+  code=1
+fi
 
 exit $code
