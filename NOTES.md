@@ -27,8 +27,8 @@
     goes to standard output before that.
 11. No map or symbol ever gives a function with `at` any other address.
 12. A description without `at` gets the report and symbols that it got before there was `at`.
-13. In firmware built as README.md shows, a running function's frame is never overwritten by another
-    frame.
+13. In firmware built as README.md shows, a running function's frame is overwritten by neither another
+    frame nor a global.
 
 ## Other rules
 - A description with `switch` lines gets the report and exit code that it would get without them, if

@@ -119,7 +119,7 @@ with the same NAME are refused, even if one has 0 bytes or is never called.
 
 | Symbol | Value |
 |-|-|
-| `OVL_START`, `OVL_TOTAL` | The memory's first address, and the total. The build has to reserve those bytes. |
+| `OVL_START`, `OVL_TOTAL` | The memory's first address, and the total. The build has to [reserve those bytes](#reserving-the-bytes). |
 | `OVL_SIZE_NAME` | The function's bytes. A function of 0 bytes gets only this. |
 | `OVL_ALIGN_NAME` | Its alignment. |
 | `OVL_P0_NAME`, `OVL_P2_NAME`, ... | Its frame's address at each priority at which it runs. |
@@ -202,7 +202,7 @@ If the memory begins at 0, as it does without a `memory` line, compile with
 `-fno-delete-null-pointer-checks`. Otherwise gcc takes a frame at 0 for a null pointer, and compiles its
 function into a trap.
 
-### A linker script
+### Symbols for the linker
 `overlay --emit linker examples/brakes.txt > frames.ld` writes:
 
     /* Made by overlay. Do not edit. */
@@ -229,12 +229,43 @@ void control(void) {
 ```
 
 That doesn't check the struct's size or alignment, so keep the header's two `_Static_assert`s for it in
-another file. Your own linker script reserves the bytes:
+another file.
+
+### Reserving the bytes
+Whichever form the C uses, link it by a script that leaves the frames' bytes out of every region. Put in
+your own chip's addresses, and keep the stack inside one of these regions too:
 
 ```ld
 INCLUDE frames.ld
-SECTIONS { .frames OVL_START (NOLOAD) : { . += OVL_TOTAL; } }
+RAM_START = 0x2000;
+RAM_END = 0x3000;  /* just after its last byte */
+FRAMES_END = OVL_START + OVL_TOTAL;
+
+MEMORY {
+  FLASH (rx)   : ORIGIN = 0x10000,    LENGTH = 64K
+  BELOW_FRAMES : ORIGIN = RAM_START,  LENGTH = OVL_START - RAM_START
+  RAM (rw)     : ORIGIN = FRAMES_END, LENGTH = RAM_END - FRAMES_END
+}
+
+ASSERT(RAM_START <= OVL_START && FRAMES_END <= RAM_END, "the frames aren't all in RAM")
+ASSERT(ORIGIN(RAM) == FRAMES_END, "MEMORY has to come after the symbols that it uses")
+
+SECTIONS {
+  .text : { *(.text .text.* .rodata .rodata.*) } > FLASH
+  .data : { *(.data .data.*) } > RAM AT> FLASH
+  .bss : { *(.bss .bss.* COMMON) } > RAM
+}
 ```
+
+Globals then lie above the frames, and the link fails if they don't fit there. If the frames begin
+partway through RAM, give a section `> BELOW_FRAMES` to use the room beneath them.
+
+**The order matters:** keep `INCLUDE` first, and `MEMORY` after the symbols that it uses. Otherwise ld
+takes RAM to begin at 0 with only a warning, so the second `ASSERT` stops the link. The sections can come
+in any order, but give each one a region.
+
+Don't rely on a section at `OVL_START` to reserve the bytes instead. If another section begins at the
+same address, ld lets the two overlap, and says nothing.
 
 ## Exit codes
 | Exit code | Meaning |
@@ -321,6 +352,7 @@ those steps, and printing their answers are only tested.
 - That firmware which is built as this page shows keeps its frames intact is only tested.
   test/optimised.sh takes its declarations from this page, and compares generated firmware with the same
   code on the stack, at each level of optimisation, with an interrupt wherever the mode allows one.
+  test/reserved.sh links several kinds of global by this page's script, with the frames all over RAM.
 - Which calls the simulation makes is only tested. Each run makes every call that can happen, in each
   mode and at each priority, and then up to 1,000 random stacks. That doesn't cover every path, and with
   a hundred functions it can miss an overlap between frames that are two calls apart. So it's the

@@ -11,12 +11,6 @@ fi
 
 awk '/^```/ { is_script = /^```ld$/; next } is_script' "$project/README.md" > fw.ld
 
-# A script that has no regions gets the usual ones.
-grep -q MEMORY fw.ld || cat >> fw.ld <<'END'
-MEMORY { FLASH (rx) : ORIGIN = 0x10000, LENGTH = 64K  RAM (rw) : ORIGIN = 0x2000, LENGTH = 4K }
-SECTIONS { .text : { *(.text) } > FLASH  .data : { *(.data) } > RAM AT> FLASH  .bss : { *(.bss) } > RAM }
-END
-
 # Compiles some globals, whose names begin with g, into the file $1.
 compile() {
   echo "$2 void _start(void) {}" | cc -fno-pie -fno-asynchronous-unwind-tables -x c -c - -o "$1"
@@ -49,13 +43,16 @@ compile every.o 'int g_data = 1, g_zeroed, g_kept __attribute__((section(".noini
 { grep -v '^INCLUDE' fw.ld; grep '^INCLUDE' fw.ld; } > include_last.ld
 awk '/^ *\.data / { held = $0; next } { print } /^ *\.bss / { print held }' fw.ld > bss_first.ld
 
+# Or it may use the room beneath the frames.
+sed 's/> RAM/> BELOW_FRAMES/' fw.ld > below.ld
+
 # Wherever the frames are, the globals lie outside them or else the link fails. It has to succeed if
 # the script is unchanged, and has plenty of RAM above the frames.
 for start in 0x2000 0x2001 0x2004 0x2020 0x2100 0x2800 0x2fa0 0x2fb0; do
   for total in 1 80 4096; do
     printf 'memory %s 0xffff\nfunction main %s\nstart main\n' $start $total > description
     "$PROGRAM" --emit linker description > frames.ld
-    for script in fw.ld include_last.ld bss_first.ld; do
+    for script in fw.ld include_last.ld bss_first.ld below.ld; do
       for globals in *.o; do
         case="$globals by $script, with $total bytes of frames at $start"
         if ld -T $script "$globals" -o fw 2> err; then
@@ -68,5 +65,15 @@ for start in 0x2000 0x2001 0x2004 0x2020 0x2100 0x2800 0x2fa0 0x2fb0; do
     done
   done
 done
+
+# Frames at the very end of RAM leave all the rest of it to the globals.
+printf 'memory 0x2fb0 0x2fff\nfunction main 80\nstart main\n' | "$PROGRAM" --emit linker > frames.ld
+ld -T below.ld every.o -o fw
+expect_clear 0x2fb0 80
+
+# In the wrong order, the link fails, and doesn't leave the globals at 0.
+"$PROGRAM" --emit linker "$project/examples/brakes.txt" > frames.ld
+if ld -T include_last.ld data.o -o fw 2> err; then exit 1; fi
+grep -q 'MEMORY has to come after' err
 
 exit $code
