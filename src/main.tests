@@ -838,3 +838,57 @@ test "an address that can't be kept gives no map, chain or symbols, whether or n
       == CommandResult { exit_code: 1, stderr }
   })
 }
+
+test "a second `modes` line is refused, as it may be meant as a separate choice" with scenarios {
+  with_tool(() => {
+    input = """
+      modes driving diagnostics
+      modes cold warm
+      function main 8
+      function control 24
+      function heater 12
+      start main
+      call main -> control in driving
+      interrupt heater priority 1 in cold
+      """
+
+    stderr = "overlay: line 2: the modes are declared twice: list them all on one `modes` line\n"
+    expect run_command(each("", "--emit header", "--emit linker"), input: input)
+      == CommandResult { exit_code: 1, stderr }
+  })
+}
+
+test "a mode for each combination keeps separate choices apart" with scenarios {
+  with_tool(() => {
+    input = """
+      modes driving_cold driving_warm diagnostics_cold diagnostics_warm
+      function main 8
+      function control 24
+      function heater 12
+      call main -> control in driving_cold driving_warm
+      start main
+      interrupt heater priority 1 in driving_cold diagnostics_cold
+      """
+
+    stdout = """
+      /* Made by overlay. Do not edit. */
+      OVL_START = 0x0000;
+      OVL_TOTAL = 44;
+      OVL_SIZE_control = 24;
+      OVL_ALIGN_control = 1;
+      OVL_P0_control = 0x0008;
+      OVL_AT_control = 0x0008;
+      OVL_SIZE_heater = 12;
+      OVL_ALIGN_heater = 1;
+      OVL_P1_heater = 0x0020;
+      OVL_AT_heater = 0x0020;
+      OVL_SIZE_main = 8;
+      OVL_ALIGN_main = 1;
+      OVL_P0_main = 0x0000;
+      OVL_AT_main = 0x0000;
+
+      """
+
+    expect run_command("--emit linker", input: input) == CommandResult { stdout }
+  })
+}
