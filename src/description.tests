@@ -117,6 +117,39 @@ test "comments and line endings change neither what's read nor a line's number" 
     and line_number == lines.size + 1
 }
 
+// A `modes` line may repeat names that a sketch has, or bring its own.
+table Choice | line: Str {
+  same       | "modes a b c"
+  more       | "modes c d"
+  one        | "modes towing"
+  weather    | "modes cold warm"
+}
+
+// Frames in different modes share bytes, so two modes mustn't be taken to exclude each other unless
+// the engineer listed them together.
+test "the modes are just those of one line, and any second line is refused" (
+  sketch: Sketch,
+  choices: [Choice?; 3],
+  seed: u64,
+) {
+  text = sketch.text()
+  var lines: List<Text> = text.lines().map(line => "{line}")
+  for choice in choices {
+    if choice is some(added) { lines.push(added.line) }
+  }
+
+  var rng = random.new(seed)
+  rng.shuffle(edit lines)
+  input = lines.join("\n")
+  declaring = List.filled_by(lines.size, at => at).filter(at => lines[at].starts_with("modes "))
+  if declaring.get(1) is some(second) {
+    expect refusal(input)
+      == "line {second + 1}: the modes are declared twice: list them all on one `modes` line"
+  } else {
+    expect "modes {read(input).modes.join(" ")}" == lines[declaring[0]]
+  }
+}
+
 test "a description without modes has one" {
   firmware = read("function main 1\nstart main")
   expect firmware.modes.size == 1 and firmware.levels[0].entries[0].modes.list() == [0]
