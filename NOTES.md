@@ -26,7 +26,8 @@
 10. Symbols are printed only for a layout that fits and has passed its check. With `--emit`, nothing
     goes to standard output before that.
 11. No map or symbol ever gives a function with `at` any other address.
-12. A description without `at` gets the report and symbols that it got before there was `at`.
+12. A description without `at` gets the report and symbols that it got before there was `at`,
+    unless it has a second `modes` line, which is refused.
 13. In firmware built as README.md shows, a running function's frame is overwritten by neither another
     frame nor a global.
 

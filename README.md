@@ -43,7 +43,7 @@ The lines can come in any order, and `#` begins a comment. Numbers are decimal, 
 | Line | Meaning |
 |-|-|
 | `memory FIRST LAST` | The addresses that frames may use. Without this line, they're 0 to 0xffffffff. |
-| `modes MODE...` | Modes, of which just one holds at a time. |
+| `modes MODE...` | Modes, of which just one holds at a time. They all go on one line, and a second is refused. |
 | `function NAME BYTES [align BYTES] [at ADDRESS]` | A function and the size of its local storage. An alignment is a power of two. With `at`, its frame begins at exactly ADDRESS. |
 | `call CALLER -> CALLEE... [in MODE...]` | Calls that a function may make. List those through pointers too. |
 | `start NAME [in MODE...]` | Code that runs outside any interrupt, at priority 0. |
@@ -61,6 +61,13 @@ A line without `in` applies in every mode. The layout is safe only if the firmwa
 
 A function that several priorities reach gets a frame for each, and has to use the one for the
 priority that it's running at.
+
+Any two modes exclude each other, so separate choices need a mode for each combination. If the
+controller is driving or being diagnosed, and is also cold or warm, write:
+
+    modes driving_cold driving_warm diagnostics_cold diagnostics_warm
+    call main -> control in driving_cold driving_warm
+    interrupt heater priority 1 in driving_cold diagnostics_cold
 
 ### Switching the mode
 When a function can switch from mode A to mode B, every call and entry that can be in progress at

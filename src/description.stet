@@ -30,6 +30,7 @@ pub type Problem =
   | bad_priority(Text)
   | bad_memory
   | declared_twice(Text)
+  | modes_declared_twice
   | unknown_function(Text)
   | unknown_mode(Text)
 
@@ -49,6 +50,7 @@ BadLine is Shown {
       :bad_priority(word) => "`{word}` isn't a priority from 1 to 2^63 - 1"
       :bad_memory => "the memory needs a first and a last address, in order and below 2^32"
       :declared_twice(what) => "{what} is declared twice"
+      :modes_declared_twice => "the modes are declared twice: list them all on one `modes` line"
       :unknown_function(name) => "function `{name}` isn't declared"
       :unknown_mode(name) => "mode `{name}` isn't declared"
     }
@@ -112,7 +114,7 @@ fn Draft.declare(edit self, words: [Str]) {
     ["memory", first, last] => @set_memory(first, last)
     ["memory", ..] => fail Problem.expected("memory FIRST LAST")
     ["modes"] => fail Problem.expected("modes MODE...")
-    ["modes", ..] => for name in words[1..] { add_name(edit @mode_ids, "mode", name) }
+    ["modes", ..] => @set_modes(words[1..])
     ["function", name, size] | ["function", name, size, "at", _] => @add_function(name, size, "1")
     ["function", name, size, "align", alignment]
       | ["function", name, size, "align", alignment, "at", _] =>
@@ -146,6 +148,12 @@ fn Draft.set_memory(edit self, first_word: Str, last_word: Str) {
   last = parse_number(last_word) else fail Problem.bad_memory
   if not first <= last < firmware.address_space { fail Problem.bad_memory }
   @memory = Memory { start: first, end: last + 1 }
+}
+
+// A second line may be meant as a separate choice, whose modes don't exclude the first's.
+fn Draft.set_modes(edit self, names: [Str]) {
+  if not @mode_ids.is_empty() { fail Problem.modes_declared_twice }
+  for name in names { add_name(edit @mode_ids, "mode", name) }
 }
 
 fn Draft.add_function(edit self, name: Str, size: Str, alignment: Str) {

@@ -21,8 +21,7 @@ test "every kind of line is read, in any order" {
     function tick 0
     function step 0x20 align 4
     function main 8
-    modes drive park
-    modes test
+    modes drive park test
     memory 0x2000 0x20ff
     """)
 
@@ -204,7 +203,7 @@ test "a mistake is refused with its line" {
     ("memory x 1", "the memory needs a first and a last address, in order and below 2^32"),
     ("memory 0 x", "the memory needs a first and a last address, in order and below 2^32"),
     ("modes", "expected `modes MODE...`"),
-    ("modes m", "mode `m` is declared twice"),
+    ("modes m", "the modes are declared twice: list them all on one `modes` line"),
     ("function f 1", "function `f` is declared twice"),
     ("function g", "expected `function NAME BYTES [align BYTES] [at ADDRESS]`"),
     ("function g 1 in m", "expected `function NAME BYTES [align BYTES] [at ADDRESS]`"),
@@ -276,6 +275,10 @@ test "an address can't be before the memory, wherever that's declared" {
   expect refusal("{above}\nfunction f 1 at 16\nstart f\n{below}") == "accepted"
   expect refusal("{above}\nfunction f 1 at 15\nstart f\n{below}")
     == "line 2: the address of `f` is before the memory's first"
+}
+
+test "a mode can't be listed twice" {
+  expect refusal("modes m n m") == "line 1: mode `m` is declared twice"
 }
 
 test "there's only one memory" {
