@@ -892,3 +892,16 @@ test "a mode for each combination keeps separate choices apart" with scenarios {
     expect run_command("--emit linker", input: input) == CommandResult { stdout }
   })
 }
+
+test "`at` needs a `memory` line, even if its function is never called" with scenarios {
+  (input, name) = each(
+    ("function main 8\nfunction f 8 at 0x20000000\nstart main\ncall main -> f\n", "f"),
+    ("function main 32\nfunction old_rom 8 at 16\nstart main\n", "old_rom"),
+  )
+
+  with_tool(() => {
+    stderr = "overlay: line 2: `{name}` has `at`, so the description needs a `memory` line\n"
+    expect run_command(each("--emit linker", "--emit header", ""), input: input)
+      == CommandResult { exit_code: 1, stderr }
+  })
+}
