@@ -277,6 +277,26 @@ test "an address can't be before the memory, wherever that's declared" {
     == "line 2: the address of `f` is before the memory's first"
 }
 
+// An `at` is a real address, so the frames around it can't be left to a memory that's only assumed.
+test "the memory is assumed only if no function has an address, and otherwise the first is named" (
+  sketch: Sketch,
+  seed: u64,
+) {
+  text = sketch.text()
+  var lines: List<Text> = text.lines().map(line => "{line}")
+  lines.retain(line => not line.starts_with("memory "))
+  var rng = random.new(seed)
+  rng.shuffle(edit lines)
+  input = lines.join("\n")
+  if lines.find_where(line => line.contains(" at ")) is some(first) {
+    name = lines[first].words().list()[1]
+    expect refusal(input)
+      == "line {first + 1}: `{name}` has `at`, so the description needs a `memory` line"
+  } else {
+    expect lines_of(read(input)) == lines_of(read(input + "\nmemory 0 0xffffffff"))
+  }
+}
+
 test "a mode can't be listed twice" {
   expect refusal("modes m n m") == "line 1: mode `m` is declared twice"
 }
