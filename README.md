@@ -42,7 +42,7 @@ The lines can come in any order, and `#` begins a comment. Numbers are decimal, 
 
 | Line | Meaning |
 |-|-|
-| `memory FIRST LAST` | The addresses that frames may use. Without this line, they're 0 to 0xffffffff. |
+| `memory FIRST LAST` | The addresses that frames may use. Without this line, they're 0 to 0xffffffff, and no function can have `at`. |
 | `modes MODE...` | Modes, of which just one holds at a time. They all go on one line, and a second is refused. |
 | `function NAME BYTES [align BYTES] [at ADDRESS]` | A function and the size of its local storage. An alignment is a power of two. With `at`, its frame begins at exactly ADDRESS. |
 | `call CALLER -> CALLEE... [in MODE...]` | Calls that a function may make. List those through pointers too. |
@@ -106,9 +106,9 @@ may use the gap beneath. In the chain, that gap is the frame's padding, and it c
          46     16   80    -> rom_write
           0      6   86    -> verify
 
-ADDRESS has to be below 2^32, a multiple of the function's alignment, and not before the memory, and the
-function can't have 0 bytes. That goes even for one that's never called, though it gets no frame and
-its address reserves nothing.
+A description with `at` needs a `memory` line. ADDRESS has to be below 2^32, a multiple of the function's
+alignment, and not before the memory, and the function can't have 0 bytes. All that goes even for one
+that's never called, though it gets no frame and its address reserves nothing.
 
 The frame's callers, and whatever it interrupts, have to end below ADDRESS. If they don't, the
 description is refused, and the frame is never moved. If `program` grew to 60 bytes, you'd get:

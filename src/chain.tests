@@ -84,7 +84,7 @@ const two_callers = """
   """
 
 test "a frame with an address follows the highest of its callers" {
-  firmware = description.read(two_callers + "function rom 4 at 32")
+  firmware = description.read(two_callers + "function rom 4 at 32\nmemory 0 255")
   steps = behind_total(firmware, lay_out(firmware))
   expect names(firmware, steps) == "main program rom" and steps[2].padding == 14
 }
@@ -97,6 +97,7 @@ test "a frame that alignment puts at one address from two callers follows the fi
 
 test "a handler with an address follows the highest frame that it interrupts in any mode" {
   firmware = description.read("""
+    memory 0 255
     modes x y z
     function small 1
     function big 9

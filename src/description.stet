@@ -27,6 +27,7 @@ pub type Problem =
   | misaligned_address(Text)
   | address_before_memory(Text)
   | address_without_bytes(Text)
+  | address_without_memory(Text)
   | bad_priority(Text)
   | bad_memory
   | declared_twice(Text)
@@ -47,6 +48,7 @@ BadLine is Shown {
       :misaligned_address(name) => "the address of `{name}` isn't a multiple of its alignment"
       :address_before_memory(name) => "the address of `{name}` is before the memory's first"
       :address_without_bytes(name) => "`{name}` has 0 bytes, so it can't have an address"
+      :address_without_memory(name) => "`{name}` has `at`, so the description needs a `memory` line"
       :bad_priority(word) => "`{word}` isn't a priority from 1 to 2^63 - 1"
       :bad_memory => "the memory needs a first and a last address, in order and below 2^32"
       :declared_twice(what) => "{what} is declared twice"
@@ -83,6 +85,13 @@ pub fn read(input: [u8]) -> Firmware {
   var draft = Draft {}
   for_each_line(input, words => draft.declare(words))
   for_each_line(input, words => draft.connect(words))
+
+  // This takes a third pass, so that a mistake on any line is reported ahead of it.
+  if draft.memory is none and draft.functions.any(function => function.fixed_address is not none) {
+    for_each_line(input, words => {
+      if words is ["function", name, _, .., "at", _] { fail Problem.address_without_memory(name) }
+    })
+  }
 
   if draft.entries_by_priority.is_empty() { fail NothingRuns {} }
   levels = draft.entries_by_priority.map((priority, entries) => Level { priority, entries })

@@ -251,6 +251,7 @@ test "a mistake is refused with its line" {
 
 test "an address follows any alignment, and `at` can still be a name" {
   firmware = read("""
+    memory 0 0xffffffff
     modes at
     function at 1 at 301
     function aligned 1 align 4 at 0x40
@@ -295,6 +296,23 @@ test "the memory is assumed only if no function has an address, and otherwise th
   } else {
     expect lines_of(read(input)) == lines_of(read(input + "\nmemory 0 0xffffffff"))
   }
+}
+
+test "a mistake on a later line is reported ahead of the missing memory" {
+  (line, reason) = each(
+    ("function g x", "`x` isn't a size from 0 to 2^32"),
+    ("function g 1 at x", "`x` isn't an address below 2^32"),
+    ("function g 1 align 4 at 6", "the address of `g` isn't a multiple of its alignment"),
+    ("function g 0 at 0", "`g` has 0 bytes, so it can't have an address"),
+    ("call f -> g", "function `g` isn't declared"),
+  )
+
+  expect refusal("function f 1 at 8\nstart f\n{line}") == "line 3: {reason}"
+}
+
+test "the missing memory is reported ahead of recursion, or of nothing running" {
+  expect refusal("function f 1 at 8\n" + each("", "start f\ncall f -> f"))
+    == "line 1: `f` has `at`, so the description needs a `memory` line"
 }
 
 test "a mode can't be listed twice" {

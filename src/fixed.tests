@@ -3,11 +3,14 @@ import ./layout { lay_out }
 import ./sketch { Sketch, Switching, activation_of }
 
 // Returns the message that a description's addresses are refused with.
-fn verdict(text: Str) -> Text {
+fn verdict_on(text: Str) -> Text {
   firmware = description.read(text)
   check(firmware, lay_out(firmware)) catch e { return "{e}" }
   "kept"
 }
+
+// Does the same for a description that lacks only its `memory` line.
+fn verdict(lines: Str) -> Text { verdict_on("memory 0 255\n{lines}") }
 
 test "a caller may end just below the address, but not on it" {
   lines = "function rom 4 at 8\nstart main\ncall main -> rom\n"
@@ -78,7 +81,7 @@ test "a frame that's only pushed up by another displaced one isn't named" {
 
 // The input is the sketch's text, or else has switches that call for the sketch.
 fn expect_verdict_of_model(input: Str, sketch: Sketch) {
-  is_kept = verdict(input) == "kept"
+  is_kept = verdict_on(input) == "kept"
   expect is_kept == sketch.can_keep_addresses()
   if not is_kept { return }
 

@@ -67,6 +67,7 @@ test "alignment is of the address, and not of the offset in the memory" {
 test "callees and interrupts go above a fixed address, and others can use the gap beneath it" {
   expect placed(
     functions
+      + "memory 0 255\n"
       + "function rom 2 at 20\nstart a\ncall a -> rom b\ncall rom -> c\ninterrupt d priority 1"
   ) == "a@0=0 b@0=4 c@0=22 d@1=25 rom@0=20"
 }

@@ -831,7 +831,7 @@ test "an address that can't be kept gives no map, chain or symbols, whether or n
     with scenarios {
   with_tool(() => {
     input = "function main 65\nfunction rom_write 16 at 0x40\nstart main\ncall main -> rom_write\n"
-      + each("", "memory 0 0x47")
+      + each("memory 0 0xffffffff", "memory 0 0x47")
     stderr = "overlay: `rom_write` can't be at 0x0040: at priority 0 it has to lie above `main` "
       + "at priority 0, whose last byte is 0x0040\n"
     expect run_command(each("", "--emit header", "--emit linker"), input: input)
