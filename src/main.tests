@@ -905,3 +905,72 @@ test "`at` needs a `memory` line, even if its function is never called" with sce
       == CommandResult { exit_code: 1, stderr }
   })
 }
+
+const shared_rom = """
+  memory 0 0xff
+  function main 8
+  function isr 4
+  function rom 16 at 64
+  start main
+
+  """
+
+test "a function with an address that can interrupt itself isn't sent after another address"
+    with scenarios {
+  (lines, priority) = each(
+    ("interrupt isr priority 1\ncall main -> rom\ncall isr -> rom\n", 1),
+
+    // Only the switch lets one mode run both.
+    (
+      "modes driving flashing\ninterrupt isr priority 2 in flashing\ncall main -> rom in driving\n"
+        + "call isr -> rom\nswitch rom to flashing in driving\n",
+      2,
+    ),
+
+    // This is reported ahead of an address that's merely too low.
+    (
+      "function early 4 at 2\ninterrupt isr priority 1\ncall main -> early\ncall early -> rom\n"
+        + "call isr -> rom\n",
+      1,
+    ),
+  )
+
+  with_tool(() => {
+    stderr = "overlay: `rom` can't have one address: "
+      + "it can be active at priorities 0 and {priority} together\n"
+    expect run_command(each("", "--emit header", "--emit linker"), input: shared_rom + lines)
+      == CommandResult { exit_code: 1, stderr }
+  })
+}
+
+test "a function keeps its address at two priorities that no one mode has" with scenarios {
+  with_tool(() => {
+    lines = """
+      modes driving flashing
+      call main -> rom in driving
+      call isr -> rom
+      interrupt isr priority 2 in flashing
+      """
+
+    stdout = """
+      /* Made by overlay. Do not edit. */
+      OVL_START = 0x0000;
+      OVL_TOTAL = 80;
+      OVL_SIZE_isr = 4;
+      OVL_ALIGN_isr = 1;
+      OVL_P2_isr = 0x0008;
+      OVL_AT_isr = 0x0008;
+      OVL_SIZE_main = 8;
+      OVL_ALIGN_main = 1;
+      OVL_P0_main = 0x0000;
+      OVL_AT_main = 0x0000;
+      OVL_SIZE_rom = 16;
+      OVL_ALIGN_rom = 1;
+      OVL_P0_rom = 0x0040;
+      OVL_P2_rom = 0x0040;
+
+      """
+
+    expect run_command("--emit linker", input: shared_rom + lines) == CommandResult { stdout }
+  })
+}
