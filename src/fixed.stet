@@ -1,7 +1,7 @@
 // Finds out whether a layout has left each function with `at` at its address. The layout never puts
 // such a frame any lower, but the frames beneath it can push it up.
-import ./firmware { Firmware }
-import ./guarantees { address_of }
+import ./firmware { Firmware, Mode }
+import ./guarantees { address_of, is_active_in }
 import ./layout { FrameId, Layout, lay_out }
 import ./lowest { is_safe, no_frame_could_be_lower }
 import ./report { hex }
@@ -35,8 +35,32 @@ pub spec fn keeps_addresses(firmware: Firmware, layout: Layout) -> Bool {
   every id: FrameId { not is_displaced(firmware, layout, id) }
 }
 
+// These are two frames of one function with `at`, at a lower and a higher priority.
+spec fn need_one_address(firmware: Firmware, lower: FrameId, upper: FrameId) -> Bool {
+  lower.function == upper.function
+    and lower.level < upper.level
+    and firmware.functions.get(lower.function) is some(function)
+    and function.fixed_address is not none
+}
+
+// One mode has them both, so no address would do.
+spec fn is_reentry(firmware: Firmware, layout: Layout, lower: FrameId, upper: FrameId) -> Bool {
+  need_one_address(firmware, lower, upper) and any mode: Mode {
+    is_active_in(layout, lower, mode) and is_active_in(layout, upper, mode)
+  }
+}
+
+spec fn has_no_reentry(firmware: Firmware, layout: Layout) -> Bool {
+  every lower: FrameId {
+    every upper: FrameId { not is_reentry(firmware, layout, lower, upper) }
+  }
+}
+
 pub fn check(firmware: Firmware, layout: Layout) {
   claim succeeds == keeps_addresses(firmware, layout)
+
+  // Nobody is told to look for a higher address while a function with `at` can interrupt itself.
+  claim if fails Displaced { .. } { has_no_reentry(firmware, layout) }
 
   id = first_displaced(firmware, layout) else return
   function = firmware.functions[id.function]

@@ -79,11 +79,39 @@ test "a frame that's only pushed up by another displaced one isn't named" {
     .starts_with("`rom` can't")
 }
 
+// The true refusals for a function with `at` that's on one of the model's stacks twice.
+fn reentries(sketch: Sketch) -> Set<Text> {
+  var messages = Set<Text>()
+  for stack in sketch.stacks() {
+    for at, upper in stack {
+      if sketch.fixed_address(upper.function) is none { continue }
+      for lower in stack[..at].filter(lower => lower.function == upper.function) {
+        messages.add(
+          "`f{upper.function}` can't have one address: "
+            + "it can be active at priorities {lower.priority} and {upper.priority} together"
+        )
+      }
+    }
+  }
+
+  messages
+}
+
 // The input is the sketch's text, or else has switches that call for the sketch.
 fn expect_verdict_of_model(input: Str, sketch: Sketch) {
-  is_kept = verdict_on(input) == "kept"
-  expect is_kept == sketch.can_keep_addresses()
-  if not is_kept { return }
+  message = verdict_on(input)
+  expect (message == "kept") == sketch.can_keep_addresses()
+
+  reasons = reentries(sketch)
+  if not reasons.is_empty() {
+    expect reasons.has(message)
+    return
+  }
+
+  if message != "kept" {
+    expect message.contains("can't be at")
+    return
+  }
 
   firmware = description.read(input)
   for level, frames in lay_out(firmware).levels {
