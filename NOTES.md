@@ -1,12 +1,12 @@
 # Notes
 
 ## Open questions about the spec
-- What if the frames beneath a function with `at` reach past its address? The ticket for `at` doesn't
-  say. Moving the frame would break rule 11 and leaving it could break rule 1, so the description is
-  refused, with exit code 1. That includes a function that can interrupt itself from a second priority.
-- Should such a frame be allowed wholly below its caller, or below what it interrupts, where it happens
-  to share no byte with them? It's refused too, since callees and interrupts go above, and the chain
-  has no way to show a step down.
+- Should a refusal say so whenever no address would do? If `rom` has `at` and calls `log` in one mode, and
+  interrupts `log` in another, it has to lie both below and above `log`'s one address. It's never active
+  twice, so rule 14 leaves it the message for an address that's too low, though no higher one helps.
+- Does a mode that a call has gained from a switch count as real for rule 14? It's taken to, as it is for
+  the layout. But a call gains the mode at every priority, so it may count at one where the firmware
+  never makes it in that mode.
 
 ## Rules that must always hold
 1. Whatever can run has a frame, and two frames that can be active together never share a byte,
@@ -30,6 +30,8 @@
     unless it has a second `modes` line, which is refused.
 13. In firmware built as README.md shows, a running function's frame is overwritten by neither another
     frame nor a global.
+14. A function is said to be active at two priorities together only if it can be, counting the modes
+    that switches add.
 
 ## Other rules
 - A description with `switch` lines gets the report and exit code that it would get without them, if
@@ -59,7 +61,8 @@
 - In the chain, a frame with `at` follows the highest frame that can be active beneath it, so its
   padding is the room that's left there.
 - An address that can't be kept is reported in place of frames that don't fit, and nothing goes to
-  standard output. If there are several, the one that's named has none of the others beneath it.
+  standard output. A function that can be active at two priorities together is named first. Otherwise,
+  if several addresses are too low, the one that's named has none of the others beneath it.
 - If the frames don't fit, the chain is printed, but no map. With `--emit`, the same text goes to
   standard error, with the blank line that ends it.
 - Two functions with the same NAME are refused last, so any other failure is reported in its place.

@@ -115,7 +115,12 @@ description is refused, and the frame is never moved. If `program` grew to 60 by
 
     overlay: `rom_write` can't be at 0x2040: at priority 0 it has to lie above `program` at priority 0, whose last byte is 0x2043
 
-So a function with `at` can run at two priorities only if no mode lets it run at both.
+That goes even for an ADDRESS so far below them that it would share no byte.
+
+A function with `at` can run at two priorities only if no mode lets it run at both, counting the modes
+that switches add. Otherwise no address would do, and that's reported ahead of any that's too low:
+
+    overlay: `rom_write` can't have one address: it can be active at priorities 0 and 1 together
 
 ## Building the firmware
     overlay [--emit header|linker] [--prefix WORD] [FILE]

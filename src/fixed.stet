@@ -1,6 +1,7 @@
 // Finds out whether a layout has left each function with `at` at its address. The layout never puts
 // such a frame any lower, but the frames beneath it can push it up.
-import ./firmware { Firmware, Mode }
+import bitset { BitSet }
+import ./firmware { Firmware, FunctionId, Mode }
 import ./guarantees { address_of, is_active_in }
 import ./layout { FrameId, Layout, lay_out }
 import ./lowest { is_safe, no_frame_could_be_lower }
@@ -23,6 +24,16 @@ Displaced is Shown {
   }
 }
 
+// A function with `at` that can interrupt itself, and so would need its address twice over.
+pub data Reentered { function: Text, lower_priority: Int, upper_priority: Int }
+
+Reentered is Shown {
+  fn text(self) -> Text {
+    "`{@function}` can't have one address: "
+      + "it can be active at priorities {@lower_priority} and {@upper_priority} together"
+  }
+}
+
 spec fn is_displaced(firmware: Firmware, layout: Layout, id: FrameId) -> Bool {
   firmware.functions.get(id.function) is some(function)
     and function.fixed_address is some(fixed)
@@ -35,19 +46,18 @@ pub spec fn keeps_addresses(firmware: Firmware, layout: Layout) -> Bool {
   every id: FrameId { not is_displaced(firmware, layout, id) }
 }
 
-// These are two frames of one function with `at`, at a lower and a higher priority.
-spec fn need_one_address(firmware: Firmware, lower: FrameId, upper: FrameId) -> Bool {
-  lower.function == upper.function
-    and lower.level < upper.level
-    and firmware.functions.get(lower.function) is some(function)
-    and function.fixed_address is not none
-}
-
-// One mode has them both, so no address would do.
-spec fn is_reentry(firmware: Firmware, layout: Layout, lower: FrameId, upper: FrameId) -> Bool {
-  need_one_address(firmware, lower, upper) and any mode: Mode {
+// One mode has both of these frames, which are one function's at a lower and a higher priority.
+spec fn is_twice_in_a_mode(layout: Layout, lower: FrameId, upper: FrameId) -> Bool {
+  lower.function == upper.function and lower.level < upper.level and any mode: Mode {
     is_active_in(layout, lower, mode) and is_active_in(layout, upper, mode)
   }
+}
+
+// That function has `at`, so no address would do.
+spec fn is_reentry(firmware: Firmware, layout: Layout, lower: FrameId, upper: FrameId) -> Bool {
+  is_twice_in_a_mode(layout, lower, upper)
+    and firmware.functions.get(lower.function) is some(function)
+    and function.fixed_address is not none
 }
 
 spec fn has_no_reentry(firmware: Firmware, layout: Layout) -> Bool {
@@ -63,6 +73,17 @@ pub fn check(firmware: Firmware, layout: Layout) {
   claim if fails Displaced { .. } { has_no_reentry(firmware, layout) }
 
   id = first_displaced(firmware, layout) else return
+
+  // A reentry always displaces a frame, so there's none to look for in a layout that has moved
+  // none.
+  if first_reentry(firmware, layout) is some((lower, upper)) {
+    fail Reentered {
+      function: firmware.functions[lower.function].name,
+      lower_priority: firmware.levels[lower.level].priority,
+      upper_priority: firmware.levels[upper.level].priority,
+    }
+  }
+
   function = firmware.functions[id.function]
   obstacle = bytes_beneath(firmware, layout, id)
   fail Displaced {
@@ -90,6 +111,70 @@ fn first_displaced(firmware: Firmware, layout: Layout) -> FrameId? {
         return FrameId { level, function: id }
       }
     }
+  }
+
+  none
+}
+
+fn first_reentry(firmware: Firmware, layout: Layout) -> (FrameId, FrameId)? {
+  claim if result is some((lower, upper)) {
+    is_reentry(firmware, layout, lower, upper)
+  } else {
+    has_no_reentry(firmware, layout)
+  }
+
+  for id, function in firmware.functions {
+    invariant every lower: FrameId {
+      every upper: FrameId {
+        lower.function >= id or not is_reentry(firmware, layout, lower, upper)
+      }
+    }
+
+    if function.fixed_address is none { continue }
+    if frames_in_one_mode(layout, id) is some(pair) { return pair }
+  }
+
+  none
+}
+
+// Two of the function's frames that one mode has, with the lower first.
+fn frames_in_one_mode(layout: Layout, function: FunctionId) -> (FrameId, FrameId)? {
+  claim if result is some((lower, upper)) {
+    lower.function == function and is_twice_in_a_mode(layout, lower, upper)
+  } else {
+    every lower: FrameId {
+      every upper: FrameId {
+        lower.function != function or not is_twice_in_a_mode(layout, lower, upper)
+      }
+    }
+  }
+
+  var modes_below = BitSet.new()
+  for level, frames in layout.levels {
+    invariant every below in 0..level {
+      every mode: Mode {
+        if is_active_in(layout, FrameId { level: below, function }, mode) { modes_below.has(mode) }
+      }
+    }
+
+    invariant every lower: FrameId {
+      every upper: FrameId {
+        lower.function != function
+          or upper.level >= level
+          or not is_twice_in_a_mode(layout, lower, upper)
+      }
+    }
+
+    frame = frames.get(function) else continue
+    if modes_below.has_any(frame.modes) {
+      below = layout.levels[..level].find_where(others => {
+        others.get(function) is some(other) and other.modes.has_any(frame.modes)
+      }) else panic("each of the modes below came from a frame")
+
+      return (FrameId { level: below, function }, FrameId { level, function })
+    }
+
+    modes_below.add_all(frame.modes)
   }
 
   none

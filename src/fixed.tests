@@ -32,8 +32,34 @@ test "a function with an address can run at two priorities only in different mod
   lines = "modes x y\nfunction rom 4 at 8\nstart rom in x\n"
   expect verdict(lines + "interrupt rom priority 1 in y") == "kept"
   expect verdict(lines + "interrupt rom priority 1")
-    == "`rom` can't be at 0x0008: at priority 1 it has to lie above `rom` at priority 0, "
-      + "whose last byte is 0x000b"
+    == "`rom` can't have one address: it can be active at priorities 0 and 1 together"
+}
+
+test "the two priorities that are named share a mode, whatever lies between or below them" {
+  expect verdict("""
+    modes x y z
+    function rom 4 at 8
+    interrupt rom priority 30 in y
+    interrupt rom priority 20 in z
+    interrupt rom priority 10 in y
+    start rom in x
+    """)
+    == "`rom` can't have one address: it can be active at priorities 10 and 30 together"
+}
+
+// No address would do here either, since `log` has one address in both modes.
+test "a function isn't said to be active twice when only a frame that modes share links the two" {
+  expect verdict("""
+    modes x y
+    function rom 4 at 8
+    function log 2
+    start rom in x
+    call rom -> log in x
+    start log in y
+    interrupt rom priority 1 in y
+    """)
+    == "`rom` can't be at 0x0008: at priority 1 it has to lie above `log` at priority 0, "
+      + "whose last byte is 0x000d"
 }
 
 test "a callee can't be below its caller, even if they'd share no byte" {
