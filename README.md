@@ -317,7 +317,8 @@ those steps, and printing their answers are only tested.
   need fewer bytes.
 - **Given addresses.** No map, chain or symbol puts a function with `at` anywhere else (src/main.stet,
   src/symbols.stet). A valid address is refused only if the rules of placement leave no way to keep
-  every `at` (src/fixed.stet).
+  every `at`. A function is refused as active at two priorities together exactly when one with `at` can
+  be, and the function and priorities that are named really can (src/fixed.stet).
 - **The total.** It reaches exactly to the highest byte of any frame, or is 0 if none has any
   (src/layout.stet).
 - **The memory.** No frame begins before the memory, and each that has bytes is aligned as it asks. A
@@ -349,12 +350,13 @@ those steps, and printing their answers are only tested.
 - Reading the description is only tested, and a misread line would get past both the proofs and the
   simulation. Generated descriptions are read in shuffled order and compared with what was written.
   Those with switches are compared with a slow model that edits the `in` lists by hand. Only that
-  test and an example say which line gains a mode, if two declare the same call or entry.
+  test and an example say which line gains a mode, if two declare the same call or entry. Generated
+  descriptions are also read with more `modes` lines, and without their `memory` line.
 - Printing the report is only tested. The map, the "Never called" line, the total and the chain are
   compared with a slow model that lists every possible stack of small generated firmware. The Overlay
-  column and the messages have only examples.
+  column and most messages have only examples.
 - That a frame with `at` follows the highest frame beneath it in the chain is only tested, against the
-  slow model. The mistakes in an ADDRESS, and which frames are named when one can't be kept, have only
+  slow model. The mistakes in an ADDRESS, and which frames are named when one is too low, have only
   examples.
 - Writing the symbols out as lines is only tested. So are the values of `OVL_START` and `OVL_TOTAL`, the
   order of a function's symbols, and which it gets besides those for its frames. Both forms are compared

@@ -1,10 +1,11 @@
 // Finds out whether a layout has left each function with `at` at its address. The layout never puts
 // such a frame any lower, but the frames beneath it can push it up.
 import bitset { BitSet }
+import ./as_declared
 import ./firmware { Firmware, FunctionId, Mode }
 import ./guarantees { address_of, is_active_in }
 import ./layout { FrameId, Layout, lay_out }
-import ./lowest { is_safe, no_frame_could_be_lower }
+import ./lowest { can_run_together, is_safe, no_frame_could_be_lower, shared_mode_is_real }
 import ./report { hex }
 
 // A function whose frame at this priority can't be at its address, and the frame that's in the way.
@@ -66,11 +67,28 @@ spec fn has_no_reentry(firmware: Firmware, layout: Layout) -> Bool {
   }
 }
 
+spec fn is_named(firmware: Firmware, id: FrameId, name: Text, priority: Int) -> Bool {
+  firmware.functions.get(id.function) is some(function)
+    and function.name == name
+    and firmware.levels.get(id.level) is some(level)
+    and level.priority == priority
+}
+
 pub fn check(firmware: Firmware, layout: Layout) {
   claim succeeds == keeps_addresses(firmware, layout)
 
   // Nobody is told to look for a higher address while a function with `at` can interrupt itself.
   claim if fails Displaced { .. } { has_no_reentry(firmware, layout) }
+
+  claim if fails Reentered { function, lower_priority, upper_priority } {
+    any lower: FrameId {
+      any upper: FrameId {
+        is_reentry(firmware, layout, lower, upper)
+          and is_named(firmware, lower, function, lower_priority)
+          and is_named(firmware, upper, function, upper_priority)
+      }
+    }
+  }
 
   id = first_displaced(firmware, layout) else return
 
@@ -204,5 +222,67 @@ pub proof fn refusal_is_forced(firmware: Firmware, other: Layout) {
     prove every id: FrameId { not is_displaced(firmware, layout, id) } by {
       if is_displaced(firmware, layout, id) { no_frame_could_be_lower(firmware, other, id) }
     }
+  }
+}
+
+// The function has `at`, and a stack that the mode allows has it at a lower and a higher priority.
+spec fn interrupts_itself(firmware: Firmware, mode: Mode, lower: FrameId, upper: FrameId) -> Bool {
+  lower.function == upper.function
+    and lower.level < upper.level
+    and firmware.functions.get(lower.function) is some(function)
+    and function.fixed_address is not none
+    and can_run_together(firmware, mode, lower, upper)
+}
+
+// A function is said to be active at two priorities together only if it can be.
+pub proof fn reentry_is_real(firmware: Firmware) {
+  claim if lay_out(firmware) returns layout {
+    if check(firmware, layout) fails Reentered { function, lower_priority, upper_priority } {
+      lower_priority < upper_priority and any lower: FrameId {
+        any upper: FrameId {
+          any mode: Mode { interrupts_itself(firmware, mode, lower, upper) }
+            and is_named(firmware, lower, function, lower_priority)
+            and is_named(firmware, upper, function, upper_priority)
+        }
+      }
+    }
+  }
+
+  as_declared.priorities_rise(firmware)
+  if lay_out(firmware) returns layout {
+    prove every lower: FrameId {
+      every upper: FrameId {
+        every mode: Mode {
+          if lower.level < upper.level
+              and is_active_in(layout, lower, mode)
+              and is_active_in(layout, upper, mode) {
+            can_run_together(firmware, mode, lower, upper)
+          }
+        }
+      }
+    } by {
+      if lower.level < upper.level { shared_mode_is_real(firmware, mode, lower, upper) }
+    }
+  }
+}
+
+// If one can be, the description is neither accepted nor refused for an address that's too low.
+pub proof fn reentry_is_reported(firmware: Firmware, mode: Mode, lower: FrameId, upper: FrameId) {
+  require interrupts_itself(firmware, mode, lower, upper)
+  require firmware.functions[lower.function].size > 0
+
+  claim if lay_out(firmware) returns layout {
+    if check(firmware, layout) returns _ { false }
+  }
+
+  claim if lay_out(firmware) returns layout {
+    if check(firmware, layout) fails Displaced { .. } { false }
+  }
+
+  if lay_out(firmware) returns layout {
+    shared_mode_is_real(firmware, mode, lower, upper)
+    lowest.layout_is_safe(firmware)
+    prove is_reentry(firmware, layout, lower, upper)
+    prove is_displaced(firmware, layout, lower) or is_displaced(firmware, layout, upper)
   }
 }

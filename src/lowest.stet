@@ -38,6 +38,49 @@ pub proof fn frames_are_for_what_can_run(firmware: Firmware, mode: Mode, id: Fra
   }
 }
 
+// Some stack of calls and interrupts that the mode allows has both of these frames.
+pub spec fn can_run_together(
+  firmware: Firmware,
+  mode: Mode,
+  lower: FrameId,
+  upper: FrameId,
+) -> Bool {
+  any stack: Stack {
+    can_be_active(firmware, mode, stack.frames)
+      and stack.frames.has(lower)
+      and stack.frames.has(upper)
+  }
+}
+
+// Two frames of different levels both have a mode exactly when they can be active together in it.
+pub proof fn shared_mode_is_real(firmware: Firmware, mode: Mode, lower: FrameId, upper: FrameId) {
+  require lower.level < upper.level
+
+  claim if lay_out(firmware) returns layout {
+    (is_active_in(layout, lower, mode) and is_active_in(layout, upper, mode))
+      == can_run_together(firmware, mode, lower, upper)
+  }
+
+  if lay_out(firmware) returns layout {
+    if is_active_in(layout, lower, mode) and is_active_in(layout, upper, mode) {
+      stack_is_real(firmware, layout, mode, lower)
+      stack_is_real(firmware, layout, mode, upper)
+      below = stack_to(firmware, layout, mode, lower)
+      above = stack_to(firmware, layout, mode, upper)
+      prove leads_to(firmware, mode, Stack { frames: below + above }, upper)
+      prove (below + above).has(lower)
+    }
+
+    prove every stack: Stack {
+      if can_be_active(firmware, mode, stack.frames) {
+        every id in stack.frames { is_active_in(layout, id, mode) }
+      }
+    } by {
+      guarantees.stack_rises(firmware, layout, mode, stack.frames, stack.frames.size)
+    }
+  }
+}
+
 // The frames are aligned, in the memory and not below their fixed addresses, and each lies above
 // all that can be active beneath it.
 pub spec fn is_safe(firmware: Firmware, layout: Layout) -> Bool {
@@ -86,6 +129,8 @@ pub proof fn layout_is_safe(firmware: Firmware) {
 // The stack that's found by going back from caller to caller, as far as an entry.
 spec fn stack_to(firmware: Firmware, layout: Layout, mode: Mode, id: FrameId) -> [FrameId] {
   decreases id.function
+
+  claim every frame in result { frame.level == id.level }
 
   caller = caller_of(firmware, layout, mode, id) else return [id]
   stack_to(firmware, layout, mode, FrameId { ..id, function: caller }) + [id]
