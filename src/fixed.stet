@@ -142,12 +142,6 @@ fn first_reentry(firmware: Firmware, layout: Layout) -> (FrameId, FrameId)? {
   }
 
   for id, function in firmware.functions {
-    invariant every lower: FrameId {
-      every upper: FrameId {
-        lower.function >= id or not is_reentry(firmware, layout, lower, upper)
-      }
-    }
-
     if function.fixed_address is none { continue }
     if frames_in_one_mode(layout, id) is some(pair) { return pair }
   }

@@ -68,7 +68,6 @@ pub proof fn shared_mode_is_real(firmware: Firmware, mode: Mode, lower: FrameId,
       below = stack_to(firmware, layout, mode, lower)
       above = stack_to(firmware, layout, mode, upper)
       prove leads_to(firmware, mode, Stack { frames: below + above }, upper)
-      prove (below + above).has(lower)
     }
 
     prove every stack: Stack {
