@@ -94,3 +94,19 @@ fixed_chain 5 | "$PROGRAM" > out 2> err || code=$?
 [ "$code" = 1 ]
 [ ! -s out ]
 expect_text err "\`f50001\` can't be at 0xfffcf2c5"
+
+# Runs the program on its standard input, which has to be refused with these words.
+expect_refusal() {
+  code=0
+  "$PROGRAM" > out 2> err || code=$?
+  [ "$code" = 1 ]
+  [ ! -s out ]
+  expect_text err "$1"
+}
+
+# An interrupt that only the last of them shares is reported ahead of that.
+{ fixed_chain 5; echo 'interrupt f99999 priority 7'; } |
+  expect_refusal "\`f99999\` can't have one address: it can be active at priorities 0 and 7 together"
+
+# So is the missing memory, for the first of them.
+fixed_chain 5 | sed 1d | expect_refusal "line 2: \`f0\` has \`at\`, so the description needs"
