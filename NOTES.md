@@ -54,8 +54,8 @@
 - A frame of 0 bytes isn't aligned, and neither moves another frame nor counts toward the total. The
   map lists it at the end of the highest frame that can be active beneath it.
 - Alignment applies to the address itself, and padding counts toward the total.
-- `at` without a `memory` line is reported with the line of the first function that has one. A mistake
-  on any line is reported in its place, but not recursion, or that nothing runs.
+- `at` without a `memory` line is reported with the line of the first function that has one. That comes
+  after a mistake on any line, and ahead of recursion or of nothing running.
 - A function with `at` may run at several priorities, if no mode lets it run at two of them. Each has
   its own row and symbol, with the one address.
 - In the chain, a frame with `at` follows the highest frame that can be active beneath it, so its

@@ -142,8 +142,9 @@ A function that's never called gets a comment, and no symbols. `--prefix` replac
 symbol, the guard and `OVL_NO_FRAME`, so that two cores' layouts can meet in one build. It's an ASCII
 letter followed by any letters, digits or `_`.
 
-The C and the linker script below were tried with gcc 12.2 and GNU ld 2.40 on x86-64, at `-O0` to
-`-O3`, `-Os`, `-Oz`, `-Og` and `-Ofast`. Nothing is promised of any other compiler, linker or processor.
+The C and the linker script below were tried with gcc 12.2 and GNU ld 2.40 on x86-64, with `-fno-pie`,
+at `-O0` to `-O3`, `-Os`, `-Oz`, `-Og` and `-Ofast`. Nothing is promised of any other compiler, linker
+or processor.
 
 ### Frames have to be `volatile`
 The compiler doesn't know who else uses a frame's bytes. Without `volatile`, in either form, optimised
