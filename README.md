@@ -60,7 +60,8 @@ A line without `in` applies in every mode. The layout is safe only if the firmwa
 - Nothing in a frame is needed after its function returns.
 
 A function that several priorities reach gets a frame for each, and has to use the one for the
-priority that it's running at.
+priority that it's running at. A function that nothing reaches isn't an error. It gets no frame, and the
+map names it.
 
 Any two modes exclude each other, so separate choices need a mode for each combination. If the
 controller is driving or being diagnosed, and is also cold or warm, write:
@@ -142,9 +143,7 @@ A function that's never called gets a comment, and no symbols. `--prefix` replac
 symbol, the guard and `OVL_NO_FRAME`, so that two cores' layouts can meet in one build. It's an ASCII
 letter followed by any letters, digits or `_`.
 
-The C and the linker script below were tried with gcc 12.2 and GNU ld 2.40 on x86-64, with `-fno-pie`,
-at `-O0` to `-O3`, `-Os`, `-Oz`, `-Og` and `-Ofast`. Nothing is promised of any other compiler, linker
-or processor.
+The C and the linker script below were tried with just [one compiler and linker](#limits).
 
 ### Frames have to be `volatile`
 The compiler doesn't know who else uses a frame's bytes. Without `volatile`, in either form, optimised
@@ -297,6 +296,52 @@ goes to standard output until the check has passed, and the chain of frames that
 standard error. A write that fails can still leave part of the symbols, so have the build stop on any
 other exit code.
 
+## Limits
+The command knows only what the description says.
+- **A call or a switch that the description omits gives an unsafe map that still says "Checked".** So can
+  priorities that count the wrong way. The check runs the description, and never sees the firmware.
+- A mode that a call gains from a switch counts at every priority, even at one where the firmware never
+  makes that call in that mode. That also goes for the refusal that says a function can be active at two
+  priorities "together".
+
+The layout isn't always the smallest that would be safe.
+- Frames are placed by longest paths alone. A gap lower down isn't filled, even if a frame would fit.
+- A frame's bytes have one address in all modes, since its function may be running when the mode
+  changes. So the total can be more than any one mode needs, and the report says when its chain mixes
+  modes.
+- On a tie, the chain may mix modes though one mode needs the whole total.
+
+An `at` fixes where a frame begins, and does no more.
+- A frame with `at` may share its bytes while its function isn't running. If the function is never
+  called, its address reserves nothing.
+- An `at` at either end of the memory can be refused though a safe layout exists, since its callers
+  always go beneath it, and its callees and interrupts above it.
+- A refusal names only the frame just beneath, which another mode may have pushed up. So it may be some
+  other frame that has to shrink.
+- An address can be called too low though no higher one would do. If `rom` has `at`, calls `log` in one
+  mode and interrupts `log` in another, it would have to lie both below and above `log`.
+
+The check is a sample, and large firmware makes it costly.
+- It makes every call that can happen, in each mode and at each priority, and then up to 1,000 random
+  stacks. That doesn't cover every path, and with a hundred functions it can miss an overlap between
+  frames that are two calls apart. It also takes the modes that switches add on trust. So it's the
+  proofs, and not "Checked", that rule out those mistakes.
+- It needs as much memory as the total.
+- It's slow when thousands of functions call one with a very large frame. 5,000 functions with 16
+  priorities and 8 modes took 7 s when each called one of 64 KB, and 104 s when that had 1 MB.
+- With small frames, a whole run on 5,000 functions with 16 priorities takes about 0.1 s, and on 100,000
+  with a million calls and 8 priorities about 4 s. `--emit` takes about as long as the report.
+- Switches can let much more run in each mode, which takes longer. With 4 modes and 20 switches, 5,000
+  functions with 50,000 calls take about 0.5 s, and 100,000 with a million calls about 20 s. With 64
+  modes that all switch to each other, the 5,000 take about 10 s.
+
+The symbols don't suit every build.
+- Addresses have at most 32 bits.
+- Two prefixes can clash if one extends the other, as `A_SIZE` does `A`.
+- The C and the linker script on this page were tried with gcc 12.2 and GNU ld 2.40 on x86-64, with
+  `-fno-pie`, at `-O0` to `-O3`, `-Os`, `-Oz`, `-Og` and `-Ofast`. Nothing is promised of any other
+  compiler, linker or processor.
+
 ## What's proved
 The proofs cover the steps between reading and printing: adding the switches' modes, sorting the calls,
 and working out the layout, the chain and the symbols. Reading the description, passing all of it to
@@ -341,7 +386,7 @@ those steps, and printing their answers are only tested.
 - **The symbols' names.** Two functions with the same NAME are always refused, and the two that are
   named really do clash (src/symbols.stet). With any one prefix, no two of the functions' symbols are
   spelled alike, and none is spelled like `OVL_START`, `OVL_TOTAL`, `OVL_H` or `OVL_NO_FRAME`
-  (src/emit.stet). Two prefixes can still clash if one extends the other, as `A_SIZE` does `A`.
+  (src/emit.stet).
 - **When symbols are printed.** With `--emit`, nothing but the symbols or `--help` goes to standard
   output, and the symbols go only once the layout fits and has passed its check (src/main.stet). Exit
   code 0 should mean that they were all written. It's proved that the write was tried, and only tested
@@ -368,19 +413,9 @@ those steps, and printing their answers are only tested.
   test/optimised.sh takes its declarations from this page, and compares generated firmware with the same
   code on the stack, at each level of optimisation, with an interrupt wherever the mode allows one.
   test/reserved.sh links several kinds of global by this page's script, with the frames all over RAM.
-- Which calls the simulation makes is only tested. Each run makes every call that can happen, in each
-  mode and at each priority, and then up to 1,000 random stacks. That doesn't cover every path, and with
-  a hundred functions it can miss an overlap between frames that are two calls apart. So it's the
-  proofs that rule those out. On generated firmware, the simulation is tested to catch an overlap with
-  a caller, or with the highest frame that's interrupted, and to pass one between frames that are never
-  active together. On three small firmwares, an overlap is planted between every pair of frames.
-- The simulation runs the calls with the modes that the switches added, and doesn't work those out
-  for itself. So it's the proofs, and not "Checked", that show that none is missing.
+- Which calls the simulation makes is only tested. On generated firmware, it's tested to catch an overlap
+  with a caller, or with the highest frame that's interrupted, and to pass one between frames that are
+  never active together. On three small firmwares, an overlap is planted between every pair of frames.
 - That the simulated calls write the last byte of the total is checked on each run.
 - It's tested, and not proved, that the command finishes, doesn't crash, and prints a map whenever a
-  good description's frames fit. 5,000 functions with 16 priorities take about 0.1 s, and 100,000 with
-  a million calls and 8 priorities about 4 s. The simulation needs as much memory as the total.
-  Switches can let much more run in each mode, which takes longer. With 4 modes and 20 switches,
-  5,000 functions with 50,000 calls take about 0.5 s, and 100,000 with a million calls about 20 s.
-  With 64 modes that all switch to each other, the 5,000 take about 10 s. `--emit` takes about as long
-  as the report.
+  good description's frames fit.
