@@ -298,6 +298,44 @@ test "the memory is assumed only if no function has an address, and otherwise th
   }
 }
 
+test "of two lines with mistakes, a declaration is reported first, and otherwise the earlier" {
+  declarations = ["oops", "memory 2 1", "modes", "function g", "function g x", "function g x at 8"]
+  others = [
+    "function h 0 at 8", "function i 1 at x", "call f", "start g", "interrupt f", "switch f",
+  ]
+  first = each(others)
+  declaration = each(declarations)
+  expect refusal("function f 1\n{first}\n{declaration}").starts_with("line 3: ")
+  for second in declarations {
+    expect refusal("function f 1\n{declaration}\n{second}").starts_with("line 2: ")
+  }
+
+  for second in others.filter(other => other != first) {
+    expect refusal("function f 1\n{first}\n{second}").starts_with("line 2: ")
+  }
+}
+
+test "of several mistakes on one line, the same one is always reported" {
+  (line, reason) = each(
+    ("function f x align 3 at x", "function `f` is declared twice"),
+    ("function g x align 3 at x", "`x` isn't a size from 0 to 2^32"),
+    ("function g 0 align 3 at x", "`3` isn't a power of two from 1 to 2^32"),
+    ("function g 0 align 4 at x", "`x` isn't an address below 2^32"),
+    ("function g 0 align 4 at 1", "`g` has 0 bytes, so it can't have an address"),
+    ("function g 1 align 4 at 1", "the address of `g` isn't a multiple of its alignment"),
+    ("call g in n", "mode `n` isn't declared"),
+    ("call g -> h", "function `g` isn't declared"),
+    ("start in", "expected `in MODE...`"),
+    ("interrupt g priority 0 in n", "mode `n` isn't declared"),
+    ("interrupt g priority 0", "`0` isn't a priority from 1 to 2^63 - 1"),
+    ("switch g in n", "expected `switch FUNCTION to MODE [in MODE...]`"),
+    ("switch g to o in n", "function `g` isn't declared"),
+    ("switch f to o in n", "mode `o` isn't declared"),
+  )
+
+  expect refusal("memory 16 31\nmodes m\nfunction f 1\n{line}") == "line 4: {reason}"
+}
+
 test "a mistake on a later line is reported ahead of the missing memory" {
   (line, reason) = each(
     ("function g x", "`x` isn't a size from 0 to 2^32"),

@@ -212,6 +212,25 @@ test "a function with an address that can interrupt itself isn't sent after anot
   })
 }
 
+test "a mode that a call gains from a switch counts at every priority" with scenarios {
+  with_tool(() => {
+    input = """
+      memory 0 255
+      modes driving flashing
+      function helper 4
+      function rom 16 at 64
+      start helper in driving
+      call helper -> rom in driving
+      switch rom to flashing
+      interrupt helper priority 1 in flashing
+      """
+
+    stderr = "overlay: `rom` can't have one address: "
+      + "it can be active at priorities 0 and 1 together\n"
+    expect run_command("", input: input) == CommandResult { exit_code: 1, stderr }
+  })
+}
+
 test "an address that can't be kept gives no map, chain or symbols, whether or not the frames fit"
     with scenarios {
   with_tool(() => {
@@ -221,5 +240,24 @@ test "an address that can't be kept gives no map, chain or symbols, whether or n
       + "at priority 0, whose last byte is 0x0040\n"
     expect run_command(each("", "--emit header", "--emit linker"), input: input)
       == CommandResult { exit_code: 1, stderr }
+  })
+}
+
+test "an address can be called too low though no higher one would do" with scenarios {
+  with_tool(() => {
+    input = """
+      memory 0 255
+      modes driving flashing
+      function rom 4 at 8
+      function log 2
+      start rom in flashing
+      call rom -> log in flashing
+      start log in driving
+      interrupt rom priority 1 in driving
+      """
+
+    stderr = "overlay: `rom` can't be at 0x0008: at priority 1 it has to lie above `log` "
+      + "at priority 0, whose last byte is 0x000d\n"
+    expect run_command("--emit header", input: input) == CommandResult { exit_code: 1, stderr }
   })
 }

@@ -1,5 +1,5 @@
 // The command's input and output, and command lines that are wrong.
-import server/scenarios { CommandResult, run_command, start_command }
+import server/scenarios { CommandResult, run_command, start_command, write_file }
 import ../main { brakes, with_tool }
 
 const brakes_report: [u8] = embed "../../examples/brakes.out"
@@ -10,6 +10,39 @@ test "the example is read from a file or from standard input" with scenarios {
     expect run_command("brakes.txt") == expected
     expect run_command("", input: brakes) == expected
     expect run_command("-", input: brakes) == expected
+  })
+}
+
+test "one file's lines may end with CR LF, CR and LF" with scenarios {
+  with_tool(() => {
+    input = "# Lines end with CR LF, CR or LF.\r\nmemory 0x100 0x1ff\r\n"
+      + "function main 100\nfunction log 1\nfunction tick 26\n"
+      + "start main  # the main loop\rcall main -> log\n"
+      + "interrupt tick priority 3\ncall tick -> log\n"
+
+    stdout = """
+      Memory map
+       First    Last  Bytes  Overlay                           Priority  Function  Modes
+      0x0100  0x0163    100  #########################.......         0  main      (all)
+      0x0164  0x0164      1  .........................|......         0  log       (all)
+      0x0165  0x017e     26  .........................######.         3  tick      (all)
+      0x017f  0x017f      1  ...............................#         3  log       (all)
+
+      Total: 128 bytes, from 0x0100 to 0x017f
+
+      Chain that sets the total
+      Padding  Bytes  Sum  Step
+            0    100  100  start main
+            0      1  101    -> log
+            0     26  127  interrupt tick priority 3
+            0      1  128    -> log
+
+      Checked: 2,972 simulated calls found every pattern intact
+
+      """
+
+    write_file("pump.txt", input)
+    expect run_command("pump.txt") == CommandResult { stdout }
   })
 }
 

@@ -73,6 +73,39 @@ test "with --emit, the chain that doesn't fit goes to standard error, even if na
   })
 }
 
+test "frames may not fit though each mode's would, and the chain says so" with scenarios {
+  with_tool(() => {
+    input = """
+      memory 0 127
+      modes driving diagnostics
+      function main 8
+      function control 100
+      function save 4
+      function dump 50
+      start main
+      call main -> control in driving
+      call control -> save
+      call main -> save
+      call save -> dump in diagnostics
+      """
+
+    stdout = """
+      Chain that sets the total
+      Padding  Bytes  Sum  Step
+            0      8    8  start main
+            0    100  108    -> control in driving
+            0      4  112    -> save
+            0     50  162    -> dump in diagnostics
+      No one mode runs all of this chain. A frame that modes share has just one address.
+
+
+      """
+
+    stderr = "overlay: the frames need 162 bytes, but the memory has only 128\n"
+    expect run_command("", input: input) == CommandResult { exit_code: 1, stdout, stderr }
+  })
+}
+
 test "frames that a switch keeps apart may not fit" with scenarios {
   with_tool(() => {
     input = """
@@ -122,6 +155,39 @@ test "a frame whose address takes it past the memory doesn't fit" with scenarios
       """
 
     stderr = "overlay: the frames need 80 bytes, but the memory has only 79\n"
+    expect run_command("", input: input) == CommandResult { exit_code: 1, stdout, stderr }
+  })
+}
+
+test "in the chain, an aligned frame follows its first caller, and a fixed one its highest"
+    with scenarios {
+  with_tool(() => {
+    input = """
+      memory 0 65
+      function main 8
+      function program 10
+      function buffer 4 align 32
+      function erase 6
+      function rom 4 at 64
+      start main
+      call main -> buffer program
+      call program -> buffer
+      call buffer -> rom erase
+      call erase -> rom
+      """
+
+    stdout = """
+      Chain that sets the total
+      Padding  Bytes  Sum  Step
+            0      8    8  start main
+           24      4   36    -> buffer
+            0      6   42    -> erase
+           22      4   68    -> rom
+
+
+      """
+
+    stderr = "overlay: the frames need 68 bytes, but the memory has only 66\n"
     expect run_command("", input: input) == CommandResult { exit_code: 1, stdout, stderr }
   })
 }

@@ -14,6 +14,24 @@ test "a description that's refused gets a reason and no map" with scenarios {
   })
 }
 
+test "recursion is refused even if nothing reaches it, and no one mode has all of it"
+    with scenarios {
+  with_tool(() => {
+    input = """
+      modes driving diagnostics
+      function main 8
+      function retry 4
+      function send 4
+      start main
+      call retry -> send in driving
+      call send -> retry in diagnostics
+      """
+
+    stderr = "overlay: recursion isn't allowed: retry -> send -> retry\n"
+    expect run_command("-", input: input) == CommandResult { exit_code: 1, stderr }
+  })
+}
+
 test "mistakes and recursion are refused in the same words with --emit" with scenarios {
   with_tool(() => {
     input = "function a.b 1\nfunction a_b 1\n" + each("", "start c", "start a_b\ncall a_b -> a_b")
@@ -92,5 +110,32 @@ test "`at` needs a `memory` line, even if its function is never called" with sce
     stderr = "overlay: line 2: `{name}` has `at`, so the description needs a `memory` line\n"
     expect run_command(each("--emit linker", "--emit header", ""), input: input)
       == CommandResult { exit_code: 1, stderr }
+  })
+}
+
+test "a name that isn't declared is reported ahead of the missing memory" with scenarios {
+  with_tool(() => {
+    input = """
+      function rom 4 at 8
+      start rom
+      call rom -> verify
+      """
+
+    stderr = "overlay: line 3: function `verify` isn't declared\n"
+    expect run_command("", input: input) == CommandResult { exit_code: 1, stderr }
+  })
+}
+
+test "a mistake in a declaration is reported ahead of others on earlier lines" with scenarios {
+  with_tool(() => {
+    input = """
+      memory 0 255
+      start missing
+      function rom 4 align 4 at 6
+      function main many
+      """
+
+    stderr = "overlay: line 4: `many` isn't a size from 0 to 2^32\n"
+    expect run_command("", input: input) == CommandResult { exit_code: 1, stderr }
   })
 }
