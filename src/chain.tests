@@ -1,6 +1,7 @@
+import ./activations { activation_of }
 import ./description
 import ./layout { lay_out }
-import ./sketch { Sketch, activation_of }
+import ./sketch { Sketch }
 
 fn names(firmware: Firmware, steps: [Step]) -> Text {
   steps.map(step => firmware.functions[step.id.function].name).join(" ")

@@ -71,15 +71,19 @@ fn suffix_of(firmware: Firmware, call: Call) -> Text {
   if names == firmware.modes { "" } else { " in {names.join(" ")}" }
 }
 
+fn shuffled_lines(text: Str, seed: u64) -> List<Text> {
+  var lines: List<Text> = text.lines().map(line => "{line}")
+  var rng = random.new(seed)
+  rng.shuffle(edit lines)
+  lines
+}
+
 // The proofs begin where reading ends, so only tests would notice a line that was misread.
 test "a generated description is read as it's written, whatever the order of its lines" (
   sketch: Sketch,
   seed: u64,
 ) {
-  text = sketch.text()
-  var lines: List<Text> = text.lines().map(line => "{line}")
-  var rng = random.new(seed)
-  rng.shuffle(edit lines)
+  lines = shuffled_lines(sketch.text(), seed)
   expect lines_of(read(lines.join("\n"))).sorted()
     == lines.map(line => line.replace("in c b", "in b c")).sorted()
 }
@@ -131,14 +135,12 @@ test "the modes are just those of one line, and any second line is refused" (
   choices: [Choice?; 3],
   seed: u64,
 ) {
-  text = sketch.text()
-  var lines: List<Text> = text.lines().map(line => "{line}")
+  var text = sketch.text()
   for choice in choices {
-    if choice is some(added) { lines.push(added.line) }
+    if choice is some(added) { text.add("{added.line}\n") }
   }
 
-  var rng = random.new(seed)
-  rng.shuffle(edit lines)
+  lines = shuffled_lines(text, seed)
   input = lines.join("\n")
   declaring = List.filled_by(lines.size, at => at).filter(at => lines[at].starts_with("modes "))
   if declaring.get(1) is some(second) {
@@ -283,11 +285,7 @@ test "the memory is assumed only if no function has an address, and otherwise th
   sketch: Sketch,
   seed: u64,
 ) {
-  text = sketch.text()
-  var lines: List<Text> = text.lines().map(line => "{line}")
-  lines.retain(line => not line.starts_with("memory "))
-  var rng = random.new(seed)
-  rng.shuffle(edit lines)
+  lines = shuffled_lines(sketch.text(), seed).filter(line => not line.starts_with("memory "))
   input = lines.join("\n")
   if lines.find_where(line => line.contains(" at ")) is some(first) {
     name = lines[first].words().list()[1]

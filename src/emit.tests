@@ -48,9 +48,7 @@ test "with switches, the symbols are those of the model that's edited by hand" (
   switching: Switching,
   form: Form,
 ) {
-  declared = switching.sketch()
-  input = declared.text() + switching.switches.map(switch => switch.text()).join("")
-  expect emitted(input, form) == expected_text(declared.edited_for(switching.switches), form)
+  expect emitted(switching.text(), form) == expected_text(switching.by_hand(), form)
 }
 
 test "a prefix replaces every OVL that the command adds" (sketch: Sketch, form: Form) {

@@ -1,6 +1,7 @@
+import ./activations { addresses_of }
 import ./description
 import ./layout { lay_out }
-import ./sketch { Sketch, Switching, activation_of }
+import ./sketch { Sketch, Switching }
 
 // Returns the message that a description's addresses are refused with.
 fn verdict_on(text: Str) -> Text {
@@ -139,12 +140,8 @@ fn expect_verdict_of_model(input: Str, sketch: Sketch) {
     return
   }
 
-  firmware = description.read(input)
-  for level, frames in lay_out(firmware).levels {
-    for function, frame in frames {
-      index = activation_of(firmware, FrameId { level, function }).function
-      if sketch.fixed_address(index) is some(address) { expect frame.highest.address == address }
-    }
+  for activation, address in addresses_of(description.read(input)) {
+    if sketch.fixed_address(activation.function) is some(fixed) { expect address == fixed }
   }
 }
 
@@ -155,7 +152,5 @@ test "addresses are kept whenever the model can keep them, and otherwise refused
 test "with switches, addresses are judged as in the model that's edited by hand" (
   switching: Switching,
 ) {
-  declared = switching.sketch()
-  input = declared.text() + switching.switches.map(switch => switch.text()).join("")
-  expect_verdict_of_model(input, declared.edited_for(switching.switches))
+  expect_verdict_of_model(switching.text(), switching.by_hand())
 }

@@ -1,5 +1,6 @@
+import ./activations { addresses_of }
 import ./description
-import ./sketch { Activation, Sketch, activation_of }
+import ./sketch { Sketch }
 
 // Lays out a description, and lists each frame as NAME@PRIORITY=ADDRESS.
 fn placed(text: Str) -> Text {
@@ -85,20 +86,8 @@ test "there can be more modes than a word has bits" {
   ) == "a@0=0 b@0=0 c@1=4 d@2=10"
 }
 
-fn addresses(sketch: Sketch) -> Map<Activation, Int> {
-  firmware = description.read(sketch.text())
-  var found = Map<Activation, Int>()
-  for level, frames in lay_out(firmware).levels {
-    for function, frame in frames {
-      found[activation_of(firmware, FrameId { level, function })] = frame.highest.address
-    }
-  }
-
-  found
-}
-
 test "no byte belongs to two frames of one stack" (sketch: Sketch) {
-  found = addresses(sketch)
+  found = addresses_of(description.read(sketch.text()))
   for stack in sketch.stacks() {
     var used = Set<Int>()
     for activation in stack {
@@ -111,17 +100,17 @@ test "no byte belongs to two frames of one stack" (sketch: Sketch) {
 }
 
 test "only what can run has a frame, and each is as low as it can be" (sketch: Sketch) {
-  expect addresses(sketch) == sketch.lowest_addresses()
+  expect addresses_of(description.read(sketch.text())) == sketch.lowest_addresses()
 }
 
 test "the total reaches the highest byte that any stack uses" (sketch: Sketch) {
+  firmware = description.read(sketch.text())
   var bytes_used = 0
-  for activation, address in addresses(sketch) {
+  for activation, address in addresses_of(firmware) {
     for offset in 0..sketch.size(activation.function) {
       bytes_used = max(bytes_used, address + offset + 1 - sketch.start())
     }
   }
 
-  firmware = description.read(sketch.text())
   expect lay_out(firmware).total(firmware) == bytes_used
 }

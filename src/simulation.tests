@@ -1,7 +1,8 @@
+import ./activations { frames_of }
 import ./description
 import ./layout { lay_out }
 import ./machine { Fault }
-import ./sketch { Activation, Sketch, activation_of }
+import ./sketch { Activation, Sketch }
 
 // Lays out a description, moves some of its frames, and returns what the simulation says.
 fn verdict(text: Str, moves: [(Str, Int)]) -> Text {
@@ -67,6 +68,10 @@ test "every layout passes its own check" (sketch: Sketch) {
   expect verdict(sketch.text(), []) == "intact"
 }
 
+fn move_frame(edit layout: Layout, id: FrameId, address: Int) {
+  layout.levels[id.level][id.function].highest.address = address
+}
+
 // Gives each frame bytes of its own, except that the last byte of `lower` is the first of `upper`.
 // Returns what the simulation says, and what it ought to say if it makes both active.
 fn plant_overlap(sketch: Sketch, lower: Activation, upper: Activation) -> (Text, Text) {
@@ -74,19 +79,16 @@ fn plant_overlap(sketch: Sketch, lower: Activation, upper: Activation) -> (Text,
   var layout = lay_out(firmware)
   shared = sketch.start() + sketch.size(lower.function) - 1
   var free = shared + sketch.size(upper.function)
-  for level, edit frames in layout.levels {
-    for function in frames.keys() {
-      activation = activation_of(firmware, FrameId { level, function })
-      if activation == lower {
-        frames[function].highest.address = sketch.start()
-      } else if activation == upper {
-        frames[function].highest.address = shared
-      } else if sketch.size(activation.function) == 0 {
-        frames[function].highest.address = sketch.start()
-      } else {
-        frames[function].highest.address = free
-        free += sketch.size(activation.function)
-      }
+  for activation, id in frames_of(firmware, layout) {
+    if activation == lower {
+      move_frame(edit layout, id, sketch.start())
+    } else if activation == upper {
+      move_frame(edit layout, id, shared)
+    } else if sketch.size(activation.function) == 0 {
+      move_frame(edit layout, id, sketch.start())
+    } else {
+      move_frame(edit layout, id, free)
+      free += sketch.size(activation.function)
     }
   }
 
@@ -196,13 +198,9 @@ test "an interrupt's frame that overlaps the highest byte beneath it is always c
   firmware = description.read(sketch.text())
   var layout = lay_out(firmware)
   total = layout.total(firmware)
-  for level, edit frames in layout.levels {
-    for function in frames.keys() {
-      if activation_of(firmware, FrameId { level, function }) == upper {
-        frames[function].highest.address = addresses[lower] + sketch.size(lower.function) - 1
-      }
-    }
-  }
+  highest_byte = addresses[lower] + sketch.size(lower.function) - 1
+  frames = frames_of(firmware, layout)
+  move_frame(edit layout, frames[upper], highest_byte)
 
   expect run(firmware, layout, total) fails Fault { problem: :overwritten(_), .. }
 

@@ -1,7 +1,5 @@
 // Small generated descriptions, and a slow model of what they allow. The model follows the spec's
 // words, and calls none of the program's code.
-import ./firmware { Firmware }
-import ./layout { FrameId }
 
 const function_count = 6
 
@@ -52,13 +50,6 @@ pub fn Sketch.of(calls: [(Index, Index, Guard)], entries: [(Index, Priority, Gua
 
 // A function that's running at a priority.
 pub data Activation { priority: Int, function: Int }
-
-// Translates a frame of the firmware that was read from a sketch into the model's terms.
-pub fn activation_of(firmware: Firmware, id: FrameId) -> Activation {
-  name = firmware.functions[id.function].name
-  function = name[1..].to_int() else panic("a sketch's functions are named f0 to f5")
-  Activation { priority: firmware.levels[id.level].priority, function }
-}
 
 pub fn Sketch.start(self) -> Int { @memory_start }
 pub fn Sketch.size(self, function: Int) -> Int { @storage[function].0 }
@@ -258,6 +249,13 @@ pub fn Switching.sketch(self) -> Sketch {
   }
 }
 
+pub fn Switching.text(self) -> Text {
+  @sketch().text() + @switches.map(switch => switch.text()).join("")
+}
+
+// The same firmware without its switches, and with the modes that they call for added by hand.
+pub fn Switching.by_hand(self) -> Sketch { @sketch().edited_for(@switches) }
+
 // The modes that the function on top of the stack may switch to.
 fn targets(switches: [SwitchLine], mode: u8, stack: [Activation]) -> List<u8> {
   top = stack.last() else return []
@@ -272,7 +270,7 @@ fn Guard.or_in(self, mode: u8) -> Guard {
 }
 
 // Edits the `in` lists as an engineer would have had to, until no switch calls for anything more.
-pub fn Sketch.edited_for(self, switches: [SwitchLine]) -> Sketch {
+fn Sketch.edited_for(self, switches: [SwitchLine]) -> Sketch {
   var edited = copy self
   for from in "abc".bytes {
     for stack in @stacks_in(from) {

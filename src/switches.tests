@@ -1,8 +1,8 @@
 import random
+import ./activations { addresses_of }
 import ./description
 import ./firmware { Firmware }
-import ./layout { FrameId, lay_out }
-import ./sketch { Switching, activation_of }
+import ./sketch { Switching }
 
 const declarations = """
   modes x y z
@@ -86,8 +86,8 @@ fn read_with_switches(switching: Switching, seed: u64) -> Firmware {
 }
 
 test "switches add just the modes that the model adds by hand" (switching: Switching, seed: u64) {
-  by_hand = switching.sketch().edited_for(switching.switches)
-  expect listing(read_with_switches(switching, seed)) == listing(description.read(by_hand.text()))
+  by_hand = description.read(switching.by_hand().text())
+  expect listing(read_with_switches(switching, seed)) == listing(by_hand)
 }
 
 // This one runs the firmware, and knows nothing of the rule by which calls gain modes.
@@ -95,14 +95,7 @@ test "whatever runs has bytes of its own, however often the mode is switched" (
   switching: Switching,
 ) {
   declared = switching.sketch()
-  firmware = read_with_switches(switching, 0)
-  var addresses = Map<sketch.Activation, Int>()
-  for level, frames in lay_out(firmware).levels {
-    for function, frame in frames {
-      addresses[activation_of(firmware, FrameId { level, function })] = frame.highest.address
-    }
-  }
-
+  addresses = addresses_of(read_with_switches(switching, 0))
   for stack in declared.stacks_with(switching.switches) {
     var used = Set<Int>()
     for activation in stack {
