@@ -1,9 +1,10 @@
 #!/bin/sh
-# Builds C from the symbols that $PROGRAM prints, in the ways that README.md shows.
+# Checks that a C compiler and a linker accept the symbols that $PROGRAM prints, and see the right
+# values. README.md's advice on building firmware is tested by optimised.sh and reserved.sh.
 set -eu
 
 if ! command -v cc > /dev/null; then
-  echo 'skipped, as there is no C compiler'
+  echo 'this needs a C compiler' > "$SKIP_FILE"
   exit 0
 fi
 
@@ -42,7 +43,7 @@ if cc -std=c11 -fsyntax-only header.c 2> err; then exit 1; fi
 grep -q OVL_AT_ctl_c_control err
 
 if ! cc -Wl,--version 2> /dev/null | grep -q GNU; then
-  echo "skipped the linker's form, as this linker doesn't read GNU scripts"
+  echo "the header passed, but the linker's form needs a GNU linker" > "$SKIP_FILE"
   exit 0
 fi
 

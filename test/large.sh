@@ -6,6 +6,17 @@ expect_text() {
   grep -qF -- "$2" "$1" || { echo "expected '$2' in $1, but got: $(tail -c 500 "$1")"; exit 1; }
 }
 
+# Runs the program on the file $2, or else on standard input. It has to refuse with the words $1.
+expect_refusal() {
+  words=$1
+  shift
+  code=0
+  "$PROGRAM" "$@" > out 2> err || code=$?
+  [ "$code" = 1 ]
+  [ ! -s out ]
+  expect_text err "$words"
+}
+
 # A ladder of 20,000 rungs, in which both functions of a rung call both of the next, has 2^20000
 # paths. Four levels climb it. Its longest path takes the 5-byte function of every rung.
 awk 'BEGIN {
@@ -38,11 +49,7 @@ awk 'BEGIN {
   for (i = 0; i < 100000; i++) print "function f" i " 1\ncall f" i " -> f" (i + 1) % 100000
   print "start f0"
 }' > ring
-code=0
-"$PROGRAM" ring > out 2> err || code=$?
-[ "$code" = 1 ]
-[ ! -s out ]
-expect_text err 'f0 -> f1 -> f2'
+expect_refusal 'f0 -> f1 -> f2' ring
 expect_text err 'f99998 -> f99999 -> f0'
 
 # Huge frames cut the random part of the check short.
@@ -89,20 +96,7 @@ fixed_chain 3 | "$PROGRAM" --emit linker > out
 expect_text out 'OVL_AT_f99999 = 0xfffffffd;'
 
 # Once that one outgrows its room, all above it are pushed up, but only the first is named.
-code=0
-fixed_chain 5 | "$PROGRAM" > out 2> err || code=$?
-[ "$code" = 1 ]
-[ ! -s out ]
-expect_text err "\`f50001\` can't be at 0xfffcf2c5"
-
-# Runs the program on its standard input, which has to be refused with these words.
-expect_refusal() {
-  code=0
-  "$PROGRAM" > out 2> err || code=$?
-  [ "$code" = 1 ]
-  [ ! -s out ]
-  expect_text err "$1"
-}
+fixed_chain 5 | expect_refusal "\`f50001\` can't be at 0xfffcf2c5"
 
 # An interrupt that only the last of them shares is reported ahead of that.
 { fixed_chain 5; echo 'interrupt f99999 priority 7'; } |
