@@ -348,7 +348,7 @@ and working out the layout, the chain and the symbols. Reading the description, 
 those steps, and printing their answers are only tested.
 - **No sharing.** Whatever can run has a frame, and two frames that are active together never share a
   byte, after any number of declared calls, interrupts, returns and switches. That includes one
-  function's frames at two priorities (src/switching.stet, src/as_declared.stet).
+  function's frames at two priorities (src/proofs/across_switches.stet, src/proofs/as_declared.stet).
 - **Switches.** Whatever can be in progress at a switch becomes allowed in the new mode. No other call
   or entry gains a mode, and nothing else changes (src/switches.stet). The points below count the added
   modes as if you had written them.
@@ -357,7 +357,7 @@ those steps, and printing their answers are only tested.
 - **Recursion.** Every cycle of calls is refused. Nothing else is refused as recursion, and the cycle
   that's named is really there (src/firmware.stet).
 - **No waste.** Only what can run has a frame, and only in the modes in which it can. No frame that has
-  bytes could be lower without breaking a rule of placement (src/lowest.stet). Those rules are that
+  bytes could be lower without breaking a rule of placement (src/proofs/lowest.stet). Those rules are that
   callees lie above their callers, interrupts lie above what they interrupt, and each frame is aligned,
   has one address in all modes, and isn't below its `at` or the memory. Frames in another order might
   need fewer bytes.

@@ -1,10 +1,10 @@
 // Explains a layout's total, by the chain of calls and interrupts that leads to its highest frame.
 import bitset { BitSet }
 import ./firmware { Call, Firmware, FunctionId, Mode }
-import ./guarantees { allows, can_be_active, can_follow }
 import ./layout { FrameId, Layout, lay_out }
-import ./stacking { size_of }
-import ./support { is_held_up, is_tight }
+import ./proofs/guarantees { allows, can_be_active, can_follow }
+import ./proofs/stacking { size_of }
+import ./proofs/tightness { is_held_up, is_tight }
 
 pub data Step {
   id: FrameId,

@@ -1,11 +1,11 @@
 // Finds out whether a layout has left each function with `at` at its address. The layout never puts
 // such a frame any lower, but the frames beneath it can push it up.
 import bitset { BitSet }
-import ./as_declared
 import ./firmware { Firmware, FunctionId, Mode }
-import ./guarantees { address_of, is_active_in }
 import ./layout { FrameId, Layout, lay_out }
-import ./lowest { can_run_together, is_safe, no_frame_could_be_lower, shared_mode_is_real }
+import ./proofs/as_declared
+import ./proofs/guarantees { address_of, is_active_in }
+import ./proofs/lowest { can_run_together, is_safe, no_frame_could_be_lower, shared_mode_is_real }
 import ./report { hex }
 
 // A function whose frame at this priority can't be at its address, and the frame that's in the way.

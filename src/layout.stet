@@ -2,12 +2,14 @@
 // frames that can be active beneath it, or at its fixed address if that's higher.
 import bitset { BitSet }
 import ./firmware { Call, Firmware, Function, FunctionId, Mode }
-import ./guarantees { allows }
-import ./stacking {
+import ./proofs/guarantees { allows }
+import ./proofs/stacking {
   agree_up_to, are_below, are_well_formed, end_by, call_is_stacked, calls_are_stacked, is_above,
   is_stacked, only_grows, size_of,
 }
-import ./support { calls_explain, explanations_add_up, had_place, has_mode, is_first_fit, is_tight }
+import ./proofs/tightness {
+  calls_explain, explanations_add_up, had_place, has_mode, is_first_fit, is_tight,
+}
 
 // `level` is a position in `Firmware.levels`.
 pub data FrameId { level: Size, function: FunctionId }
@@ -185,8 +187,8 @@ proof fn level_is_tight(
 
   claim is_tight(firmware, lower + [frames])
 
-  prove support.modes_are_needed(firmware, lower.size, frames)
-  prove support.are_held_up(firmware, lower + [frames], lower.size, frames)
+  prove tightness.modes_are_needed(firmware, lower.size, frames)
+  prove tightness.are_held_up(firmware, lower + [frames], lower.size, frames)
 }
 
 spec fn clears_floors(frames: Frames, entry: Call, floors: [Floor]) -> Bool {
@@ -284,7 +286,7 @@ fn place_callees(firmware: Firmware, caller: FrameId, edit frames: Frames) {
       spec before = frames
       floor = Floor { address: frame.place(mode).address + function.size, top: caller }
       reserve(firmware, edit frames, call.callee, mode, floor)
-      prove support.is_called_by(firmware, frames, caller.function, call.callee, mode)
+      prove tightness.is_called_by(firmware, frames, caller.function, call.callee, mode)
       prove calls_explain(firmware, caller.level, before, frames, caller.function + 1)
       proof explanations_add_up(firmware, caller, old frames, before, frames)
     }

@@ -1,9 +1,9 @@
 // A simulated controller's memory, in which each call fills its frame with a pattern, and expects
 // to find it unchanged when it returns.
 import ./firmware { Firmware }
-import ./guarantees { address_of }
 import ./layout { FrameId, Layout }
-import ./stacking { size_of }
+import ./proofs/guarantees { address_of }
+import ./proofs/stacking { size_of }
 
 pub data Fault { function: Text, priority: Int, problem: Problem }
 pub type Problem = no_frame | outside_total | overwritten(Int)

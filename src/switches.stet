@@ -1,10 +1,14 @@
 // Gives calls and entries the modes that the firmware can switch to while they're in progress. What
 // comes out is a description that needs no switches, so the layout knows nothing of them.
+//
+// Begin with `widen`, which has switch_search.stet find those modes. The other files on switches
+// only prove, and proofs/across_switches.stet has their conclusion: frames still never share a
+// byte.
 import bitset { BitSet }
-import ./as_declared { Activation, can_begin, can_run }
 import ./firmware { Call, Function, FunctionId, Level, Mode }
-import ./guarantees { allows }
-import ./spread { Link, Node }
+import ./proofs/as_declared { Activation, can_begin, can_run }
+import ./proofs/guarantees { allows }
+import ./switch_search { Link, Node }
 
 // The function may change the mode from any of `from` to `to`.
 pub data Switch { function: FunctionId, from: BitSet, to: Mode }
@@ -93,7 +97,7 @@ pub fn widen(take graph: CallGraph, switches: [Switch]) -> CallGraph {
   if switches.is_empty() { return graph }
 
   priorities = graph.levels.map(level => level.priority)
-  links = spread.spread_modes(graph.functions.size, priorities, links_of(graph), switches)
+  links = switch_search.spread_modes(graph.functions.size, priorities, links_of(graph), switches)
   with_modes_of(graph, links)
 }
 

@@ -1,9 +1,9 @@
 // Decides which symbols a firmware's build gets for each function, and what they stand for.
-import ./as_declared { priorities_rise }
 import ./firmware { Firmware, FunctionId }
 import ./fixed { keeps_addresses }
-import ./guarantees { address_of }
 import ./layout { FrameId, Layout }
+import ./proofs/as_declared { priorities_rise }
+import ./proofs/guarantees { address_of }
 
 // Where a function's frame is when it runs at this priority.
 pub data Location { priority: Int, address: Int }

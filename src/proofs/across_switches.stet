@@ -1,10 +1,10 @@
 // Carries the main guarantee to firmware that runs just as it was declared, and changes its mode
 // while calls and interrupts are in progress.
+import ../firmware { Firmware, Memory, Mode }
+import ../layout { lay_out }
+import ../switches { CallGraph, Stack, Switch, can_switch, is_ready_for, is_widened, runs, widen }
 import ./as_declared { Activation, can_begin, can_come_next, declared_frames_never_share, frame_of }
-import ./firmware { Firmware, Memory, Mode }
 import ./guarantees { keeps_apart }
-import ./layout { lay_out }
-import ./switches { CallGraph, Stack, Switch, can_switch, is_ready_for, is_widened, runs, widen }
 
 // The mode, and what's in progress from the bottom up.
 pub spec data State { mode: Mode, stack: List<Activation> }

@@ -1,6 +1,6 @@
 // Finds the modes that switches add to calls and entries. Each gain can lead to others, in a chain
 // as long as the firmware, so the search looks again only at the calls that a gain can affect.
-part spread_proofs
+part proofs/switch_search
 
 import bitset { BitSet }
 import ./firmware { Mode }
@@ -257,7 +257,7 @@ fn Search.follow(edit self, id: Size, mode: Mode) {
   prove every graph: CallGraph {
     if entered.is_true_of(graph) { obeys_rules(graph, caller, callee, mode) }
   } by {
-    forced.rules_hold(graph, caller, callee, mode)
+    needed_modes.rules_hold(graph, caller, callee, mode)
   }
 
   @by_calls.pass_on(callee, caller, mode)
@@ -283,7 +283,7 @@ fn Search.enter(edit self, hardware: Node, handler: Node, mode: Mode) {
   prove every graph: CallGraph {
     if is_entry(graph, hardware, handler, mode) { runs_carried(graph, hardware, mode, mode) }
   } by {
-    forced.hardware_runs(graph, hardware, mode)
+    needed_modes.hardware_runs(graph, hardware, mode)
   }
 
   @by_interrupts.add(hardware, mode, BitSet.of([mode]))
@@ -301,7 +301,7 @@ fn Search.enter(edit self, hardware: Node, handler: Node, mode: Mode) {
           }
         }
       } by {
-        forced.switch_reaches_lower_level(
+        needed_modes.switch_reaches_lower_level(
           graph,
           hardware,
           handler,

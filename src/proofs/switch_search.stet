@@ -1,12 +1,12 @@
 // The search misses nothing: each link is settled or is due to be followed again, and once they're
 // all settled, any stack that can be in progress at a switch is allowed in its new mode. It makes
 // nothing up either: all that it finds is true of any graph that's ready for the switches.
-part of spread
+part of switch_search
 
+import ../switches { Stack, calls_of, can_switch, declares, is_linked, permits, runs }
 import ./as_declared { Activation, can_begin, can_come_next }
-import ./forced { carries_callers, obeys_rules, runs_carried }
 import ./guarantees
-import ./switches { Stack, calls_of, can_switch, declares, is_linked, permits, runs }
+import ./needed_modes { carries_callers, obeys_rules, runs_carried }
 
 pub spec fn has_shape(graph: CallGraph, function_count: Size, priorities: [Int]) -> Bool {
   graph.functions.size == function_count

@@ -1,8 +1,8 @@
-// Conditions on what holds each frame up, which the layout establishes one level at a time.
-// lowest.stet shows that they leave no frame higher than it has to be.
-import ./firmware { Call, Firmware, FunctionId, Mode }
+// A layout is tight if each frame lies just above one that can be active beneath it. The layout
+// establishes that one level at a time, and lowest.stet shows that no frame could then be lower.
+import ../firmware { Call, Firmware, FunctionId, Mode }
+import ../layout { FrameId, Frames, Place }
 import ./guarantees { allows, can_follow, is_entry }
-import ./layout { FrameId, Frames, Place }
 import ./stacking { agree_up_to, are_well_formed, only_grows, size_of }
 
 // The address is the floor, or the function's fixed address if that's higher, plus just the padding

@@ -1,6 +1,6 @@
 // What every layout guarantees, in terms of the firmware and the frames' addresses alone.
-import ./firmware { Call, Firmware, FunctionId, Mode }
-import ./layout { FrameId, Layout, Place, lay_out }
+import ../firmware { Call, Firmware, FunctionId, Mode }
+import ../layout { FrameId, Layout, Place, lay_out }
 import ./stacking { is_stacked, size_of }
 
 pub spec fn allows(calls: [Call], callee: FunctionId, mode: Mode) -> Bool {

@@ -1,11 +1,11 @@
 // The layout wastes nothing: it has frames only for what can run, and none could lie any lower.
-import ./firmware { Firmware, FunctionId, Mode }
+import ../firmware { Firmware, FunctionId, Mode }
+import ../layout { FrameId, Layout, lay_out }
 import ./guarantees {
   address_of, can_be_active, can_follow, is_active_in, is_entry, keeps_apart, lies_below, place_of,
 }
-import ./layout { FrameId, Layout, lay_out }
 import ./stacking { are_aligned, size_of }
-import ./support { is_called_by, is_first_fit, is_held_up, is_tight }
+import ./tightness { is_called_by, is_first_fit, is_held_up, is_tight }
 
 spec data Stack { frames: List<FrameId> }
 

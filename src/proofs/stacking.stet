@@ -1,7 +1,7 @@
 // Conditions on neighboring frames, which the layout establishes one level at a time.
 // guarantees.stet shows that they keep all the frames of a stack apart.
-import ./firmware { Call, Firmware, FunctionId, Mode }
-import ./layout { Frame, Frames }
+import ../firmware { Call, Firmware, FunctionId, Mode }
+import ../layout { Frame, Frames }
 
 pub spec fn size_of(firmware: Firmware, function: FunctionId) -> Int {
   if function < firmware.functions.size { firmware.functions[function].size } else { 0 }

@@ -1,9 +1,9 @@
 // Carries the main guarantee back to the functions and levels as they were declared, before
 // `Firmware.new` sorted and renumbered them.
-import ./firmware { Firmware, Function, FunctionId, Level, Memory, Mode }
-import ./firmware { keeps_functions, keeps_levels }
+import ../firmware { Firmware, Function, FunctionId, Level, Memory, Mode }
+import ../firmware { keeps_functions, keeps_levels }
+import ../layout { FrameId, Layout, lay_out }
 import ./guarantees { active_frames_never_share, allows, can_be_active, can_follow, is_entry }
-import ./layout { FrameId, Layout, lay_out }
 
 // A function that's running at a priority. Its id is its position among the declared functions.
 pub data Activation { priority: Int, function: FunctionId }

@@ -1,9 +1,9 @@
-// What the search's findings say of any graph that's ready for the switches. Each of its rules is
-// true of such a graph, so it never adds a mode that one of them could do without.
+// The modes that any graph needs, if it's to be ready for the switches. Each rule that
+// switch_search.stet follows is true of such a graph, so it never adds a mode that one could lack.
+import ../firmware { FunctionId, Mode }
+import ../switch_search { Node }
+import ../switches { CallGraph, Stack, permits, runs }
 import ./as_declared { Activation, can_come_next }
-import ./firmware { FunctionId, Mode }
-import ./spread { Node }
-import ./switches { CallGraph, Stack, permits, runs }
 
 // Every stack that has this function on top in one mode is allowed in the other too.
 pub spec fn carries_callers(graph: CallGraph, function: FunctionId, from: Mode, to: Mode) -> Bool {
