@@ -1,7 +1,6 @@
 // Writes a layout's symbols out for a compiler or a linker to read.
-import ./firmware { Firmware }
+import ./firmware { Firmware, hex }
 import ./layout { Layout }
-import ./report { hex }
 import ./symbols { Location, Symbol, have_same_role }
 
 pub type Form = header | linker

@@ -9,6 +9,9 @@ pub type ByteCount = Int where 0 <= it <= address_space
 pub type Address = Int where 0 <= it < address_space
 pub type Alignment = Int where 1 <= it <= address_space
 
+// Every report, symbol and message writes an address this way.
+pub fn hex(address: Int) -> Text { "0x{address.hex(4)}" }
+
 // The addresses that frames may use, up to but not including `end`.
 pub data Memory { start: ByteCount = 0, end: ByteCount = address_space } where start < end
 
@@ -62,6 +65,15 @@ fn has_callers_first(functions: [Function]) -> Bool {
 
 fn has_rising_priorities(levels: [Level]) -> Bool {
   every at in 1..levels.size { levels[at - 1].priority < levels[at].priority }
+}
+
+// So they rise between any two levels, and not just between neighbors.
+pub proof fn priorities_rise(firmware: Firmware) {
+  claim every higher in 0..firmware.levels.size {
+    every lower in 0..higher {
+      firmware.levels[lower].priority < firmware.levels[higher].priority
+    }
+  }
 }
 
 // Takes the functions and the levels in any order, with ids that are positions in `functions`. It

@@ -1,12 +1,10 @@
 // Finds out whether a layout has left each function with `at` at its address. The layout never puts
 // such a frame any lower, but the frames beneath it can push it up.
 import bitset { BitSet }
-import ./firmware { Firmware, FunctionId, Mode }
+import ./firmware { Firmware, FunctionId, Mode, hex, priorities_rise }
 import ./layout { FrameId, Layout, lay_out }
-import ./proofs/as_declared
 import ./proofs/guarantees { address_of, is_active_in }
 import ./proofs/lowest { can_run_together, is_safe, no_frame_could_be_lower, shared_mode_is_real }
-import ./report { hex }
 
 // A function whose frame at this priority can't be at its address, and the frame that's in the way.
 pub data Displaced {
@@ -242,7 +240,7 @@ pub proof fn reentry_is_real(firmware: Firmware) {
     }
   }
 
-  as_declared.priorities_rise(firmware)
+  priorities_rise(firmware)
   if lay_out(firmware) returns layout {
     prove every lower: FrameId {
       every upper: FrameId {

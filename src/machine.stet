@@ -1,6 +1,6 @@
 // A simulated controller's memory, in which each call fills its frame with a pattern, and expects
 // to find it unchanged when it returns.
-import ./firmware { Firmware }
+import ./firmware { Firmware, hex }
 import ./layout { FrameId, Layout }
 import ./proofs/guarantees { address_of }
 import ./proofs/stacking { size_of }
@@ -13,7 +13,7 @@ Fault is Shown {
     reason = match @problem {
       :no_frame => "has no frame"
       :outside_total => "has a frame outside the reported total"
-      :overwritten(address) => "had its byte at 0x{address.hex(4)} overwritten"
+      :overwritten(address) => "had its byte at {hex(address)} overwritten"
     }
 
     "{@function} at priority {@priority} {reason}"

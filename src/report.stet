@@ -2,7 +2,7 @@
 import bitset { BitSet }
 import unicode
 import ./chain { Step }
-import ./firmware { Firmware }
+import ./firmware { Firmware, hex }
 import ./layout { FrameId, Layout }
 
 // The number of columns in which the map draws the whole total.
@@ -128,5 +128,3 @@ fn is_every_mode(firmware: Firmware, modes: BitSet) -> Bool { modes.count() == f
 fn mode_names(firmware: Firmware, modes: BitSet) -> Text {
   modes.list().map(mode => firmware.modes[mode]).join(" ")
 }
-
-pub fn hex(address: Int) -> Text { "0x{address.hex(4)}" }

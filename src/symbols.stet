@@ -1,8 +1,7 @@
 // Decides which symbols a firmware's build gets for each function, and what they stand for.
-import ./firmware { Firmware, FunctionId }
+import ./firmware { Firmware, FunctionId, priorities_rise }
 import ./fixed { keeps_addresses }
 import ./layout { FrameId, Layout }
-import ./proofs/as_declared { priorities_rise }
 import ./proofs/guarantees { address_of }
 
 // Where a function's frame is when it runs at this priority.

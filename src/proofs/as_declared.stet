@@ -1,7 +1,7 @@
 // Carries the main guarantee back to the functions and levels as they were declared, before
 // `Firmware.new` sorted and renumbered them.
 import ../firmware { Firmware, Function, FunctionId, Level, Memory, Mode }
-import ../firmware { keeps_functions, keeps_levels }
+import ../firmware { keeps_functions, keeps_levels, priorities_rise }
 import ../layout { FrameId, Layout, lay_out }
 import ./guarantees { active_frames_never_share, allows, can_be_active, can_follow, is_entry }
 
@@ -117,12 +117,4 @@ proof fn entry_is_kept(firmware: Firmware, levels: [Level], mode: Mode, entry: A
   claim has_level(firmware, entry) and is_entry(firmware, mode, frame_of(firmware, entry))
 
   priorities_rise(firmware)
-}
-
-pub proof fn priorities_rise(firmware: Firmware) {
-  claim every higher in 0..firmware.levels.size {
-    every lower in 0..higher {
-      firmware.levels[lower].priority < firmware.levels[higher].priority
-    }
-  }
 }
