@@ -80,19 +80,19 @@ type Draft {
   switches: List<Switch> = [],
 }
 
+// What's left of a line until everything has been declared, since it may depend on a later line.
+type Pending =
+  | address(name: Str, word: Str)
+  | call(line: Str)
+  | start(line: Str)
+  | interrupt(line: Str)
+  | switch(line: Str)
+
+// A line's words before `in`, and those from `in` onward.
+type Words { head: List<Str>, in_list: List<Str> }
+
 pub fn read(input: [u8]) -> Firmware {
-  // Names are declared in a pass of their own, so that a line can use one that comes later.
-  var draft = Draft {}
-  for_each_line(input, words => draft.declare(words))
-  for_each_line(input, words => draft.connect(words))
-
-  // This takes a third pass, so that a mistake on any line is reported ahead of it.
-  if draft.memory is none and draft.functions.any(function => function.fixed_address is not none) {
-    for_each_line(input, words => {
-      if words is ["function", name, _, .., "at", _] { fail Problem.address_without_memory(name) }
-    })
-  }
-
+  draft = read_lines(input)
   if draft.entries_by_priority.is_empty() { fail NothingRuns {} }
   levels = draft.entries_by_priority.map((priority, entries) => Level { priority, entries })
   modes: List<Text> = if draft.mode_ids.is_empty() { [default_mode] } else { draft.mode_ids.keys() }
@@ -100,16 +100,27 @@ pub fn read(input: [u8]) -> Firmware {
   Firmware(draft.memory else Memory {}, modes, take graph.functions, take graph.levels)
 }
 
-// Passes on the words of each line that has any, and adds the line's number to a failure.
-fn for_each_line(input: [u8], handle: fn([Str]) fails Problem) {
+// The order of these passes decides which of several mistakes is reported.
+fn read_lines(input: [u8]) -> Draft {
+  var draft = Draft {}, pending = List<(Int, Pending)>()
   for index, line in split_lines(input) {
     line_number = index + 1
-    (code, _comment) = line.cut('#')
-    text = code.utf8() else fail BadLine { line_number, problem: :not_utf8 }
-    words = text.words().list()
-    if words.is_empty() { continue }
-    handle(words) catch problem { fail BadLine { line_number, problem } }
+    left = draft.declare(code_of(line)) catch problem { fail BadLine { line_number, problem } }
+    if left is some(rest) { pending.push((line_number, rest)) }
   }
+
+  for (line_number, rest) in pending {
+    draft.connect(rest) catch problem { fail BadLine { line_number, problem } }
+  }
+
+  if draft.memory is none {
+    for (line_number, rest) in pending {
+      :address(name, _) = rest else continue
+      fail BadLine { line_number, problem: :address_without_memory(name) }
+    }
+  }
+
+  draft
 }
 
 // A line ends with LF, CR LF or just CR, as it does in an editor.
@@ -118,40 +129,47 @@ fn split_lines(input: [u8]) -> List<[u8]> {
   text.lines().flat_map(piece => piece.split('\r').list())
 }
 
-fn Draft.declare(edit self, words: [Str]) {
-  match words {
-    ["memory", first, last] => @set_memory(first, last)
-    ["memory", ..] => fail Problem.expected("memory FIRST LAST")
-    ["modes"] => fail Problem.expected("modes MODE...")
-    ["modes", ..] => @set_modes(words[1..])
-    ["function", name, size] | ["function", name, size, "at", _] => @add_function(name, size, "1")
-    ["function", name, size, "align", alignment]
-      | ["function", name, size, "align", alignment, "at", _] =>
-        @add_function(name, size, alignment)
-    ["function", ..] => fail Problem.expected("function NAME BYTES [align BYTES] [at ADDRESS]")
-    ["call" | "start" | "interrupt" | "switch", ..] => {}
-    else => fail Problem.unknown_keyword(words[0])
+// The line without its comment.
+fn code_of(line: [u8]) -> Str {
+  (code, _comment) = line.cut('#')
+  code.utf8() else fail Problem.not_utf8
+}
+
+// Records what the line declares, and returns whatever is left of it.
+fn Draft.declare(edit self, line: Str) -> Pending? {
+  keyword = try line.words().first()
+  match keyword {
+    "memory" => @set_memory(line)
+    "modes" => @set_modes(line)
+    "function" => return @add_function(line)
+    "call" => return :call(line)
+    "start" => return :start(line)
+    "interrupt" => return :interrupt(line)
+    "switch" => return :switch(line)
+    else => fail Problem.unknown_keyword(keyword)
+  }
+
+  none
+}
+
+fn Draft.connect(edit self, rest: Pending) {
+  match rest {
+    :address(name, word) => @fix_address(name, word)
+    :call(line) => @add_calls(split_at_in(line))
+    :start(line) => @add_start(split_at_in(line))
+    :interrupt(line) => @add_interrupt(split_at_in(line))
+    :switch(line) => @add_switch(split_at_in(line))
   }
 }
 
-fn Draft.connect(edit self, words: [Str]) {
-  if words is ["function", name, _, .., "at", address] { return @fix_address(name, address) }
-  if words[0] == "switch" { return @add_switch(words) }
-  if words[0] is not "call" | "start" | "interrupt" { return }
-
-  modes_at = words.find("in") else words.size
-  modes = @read_modes(words[modes_at..])
-  match words[..modes_at] {
-    ["call", caller, "->", _, ..] => @add_calls(caller, words[3..modes_at], modes)
-    ["call", ..] => fail Problem.expected("call CALLER -> CALLEE... [in MODE...]")
-    ["start", name] => @add_entry(name, 0, modes)
-    ["start", ..] => fail Problem.expected("start NAME [in MODE...]")
-    ["interrupt", name, "priority", priority] => @add_entry(name, read_priority(priority), modes)
-    else => fail Problem.expected("interrupt NAME priority NUMBER [in MODE...]")
-  }
+fn split_at_in(line: Str) -> Words {
+  var words = line.words().list()
+  in_list = words.split_off(words.find("in") else words.size)
+  Words { head: words, in_list }
 }
 
-fn Draft.set_memory(edit self, first_word: Str, last_word: Str) {
+fn Draft.set_memory(edit self, line: Str) {
+  [_, first_word, last_word] = line.words().list() else fail Problem.expected("memory FIRST LAST")
   if @memory is not none { fail Problem.declared_twice("the memory") }
   first = parse_number(first_word) else fail Problem.bad_memory
   last = parse_number(last_word) else fail Problem.bad_memory
@@ -160,14 +178,26 @@ fn Draft.set_memory(edit self, first_word: Str, last_word: Str) {
 }
 
 // A second line may be meant as a separate choice, whose modes don't exclude the first's.
-fn Draft.set_modes(edit self, names: [Str]) {
+fn Draft.set_modes(edit self, line: Str) {
+  words = line.words().list()
+  if words.size == 1 { fail Problem.expected("modes MODE...") }
   if not @mode_ids.is_empty() { fail Problem.modes_declared_twice }
-  for name in names { add_name(edit @mode_ids, "mode", name) }
+  for name in words[1..] { add_name(edit @mode_ids, "mode", name) }
 }
 
-fn Draft.add_function(edit self, name: Str, size: Str, alignment: Str) {
+// Returns the function's address, if it has one.
+fn Draft.add_function(edit self, line: Str) -> Pending? {
+  (name, size, alignment, address): (Str, Str, Str, Str?) = match line.words().list() {
+    [_, name, size] => (name, size, "1", none)
+    [_, name, size, "at", address] => (name, size, "1", address)
+    [_, name, size, "align", alignment] => (name, size, alignment, none)
+    [_, name, size, "align", alignment, "at", address] => (name, size, alignment, address)
+    else => fail Problem.expected("function NAME BYTES [align BYTES] [at ADDRESS]")
+  }
+
   add_name(edit @function_ids, "function", name)
   @functions.push(Function { name, size: read_size(size), alignment: read_alignment(alignment) })
+  :address(name, try address)
 }
 
 // This waits for the second pass, since the memory may be declared after the function.
@@ -182,12 +212,28 @@ fn Draft.fix_address(edit self, name: Str, word: Str) {
   function.fixed_address = address
 }
 
-fn Draft.add_calls(edit self, caller: Str, callees: [Str], modes: BitSet) {
+fn Draft.add_calls(edit self, words: Words) {
+  modes = @read_modes(words.in_list)
+  [_, caller, "->", _, ..] =
+    words.head else fail Problem.expected("call CALLER -> CALLEE... [in MODE...]")
   caller_id = @function_id(caller)
-  for name in callees {
+  for name in words.head[3..] {
     callee = @function_id(name)
     @functions[caller_id].calls.push(Call { callee, modes })
   }
+}
+
+fn Draft.add_start(edit self, words: Words) {
+  modes = @read_modes(words.in_list)
+  [_, name] = words.head else fail Problem.expected("start NAME [in MODE...]")
+  @add_entry(name, 0, modes)
+}
+
+fn Draft.add_interrupt(edit self, words: Words) {
+  modes = @read_modes(words.in_list)
+  [_, name, "priority", priority] =
+    words.head else fail Problem.expected("interrupt NAME priority NUMBER [in MODE...]")
+  @add_entry(name, read_priority(priority), modes)
 }
 
 fn Draft.add_entry(edit self, name: Str, priority: Int, modes: BitSet) {
@@ -196,12 +242,11 @@ fn Draft.add_entry(edit self, name: Str, priority: Int, modes: BitSet) {
 }
 
 // The form is tested first, so that `switch f in a to b` isn't refused for a mode called `to`.
-fn Draft.add_switch(edit self, words: [Str]) {
-  modes_at = words.find("in") else words.size
-  ["switch", name, "to", mode] =
-    words[..modes_at] else fail Problem.expected("switch FUNCTION to MODE [in MODE...]")
+fn Draft.add_switch(edit self, words: Words) {
+  [_, name, "to", mode] =
+    words.head else fail Problem.expected("switch FUNCTION to MODE [in MODE...]")
   function = @function_id(name)
-  @switches.push(Switch { function, to: @mode_id(mode), from: @read_modes(words[modes_at..]) })
+  @switches.push(Switch { function, to: @mode_id(mode), from: @read_modes(words.in_list) })
 }
 
 fn Draft.function_id(self, name: Str) -> FunctionId {
