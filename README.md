@@ -364,7 +364,7 @@ those steps, and printing their answers are only tested.
 - **Given addresses.** No map, chain or symbol puts a function with `at` anywhere else (src/main.stet,
   src/symbols.stet). A valid address is refused only if the rules of placement leave no way to keep
   every `at`. A function is refused as active at two priorities together exactly when one with `at` can
-  be, and the function and priorities that are named really can (src/fixed.stet).
+  be, and the function and priorities that are named really can (src/proofs/refusals.stet).
 - **The total.** It reaches exactly to the highest byte of any frame, or is 0 if none has any
   (src/layout.stet).
 - **The memory.** No frame begins before the memory, and each that has bytes is aligned as it asks. A
