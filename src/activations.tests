@@ -28,7 +28,7 @@ pub fn addresses_of(firmware: Firmware) -> Map<Activation, Int> {
   layout = lay_out(firmware)
   var addresses = Map<Activation, Int>()
   for activation, id in frames_of(firmware, layout) {
-    addresses[activation] = layout.levels[id.level][id.function].highest.address
+    addresses[activation] = layout.frame(id).highest.address
   }
 
   addresses

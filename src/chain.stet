@@ -101,7 +101,7 @@ pub fn behind_total(firmware: Firmware, layout: Layout) -> List<Step> {
 
   top = layout.top(firmware) else return []
   var steps = List<Step>(), next: FrameId? = top
-  var mode = layout.levels[top.level][top.function].highest.mode
+  var mode = layout.frame(top).highest.mode
   spec total = layout.end(firmware, top) - firmware.memory.start
   while next is some(id) {
     invariant if is_tight(firmware, layout.levels) {
@@ -117,10 +117,9 @@ pub fn behind_total(firmware: Firmware, layout: Layout) -> List<Step> {
       }
     }
 
-    place = layout.levels[id.level][id.function].place(mode)
+    place = layout.frame(id).place(mode)
     floor = if place.rests_on is some(below) {
-      layout.levels[below.level][below.function].place(place.mode).address
-        + firmware.functions[below.function].size
+      layout.frame(below).place(place.mode).address + firmware.functions[below.function].size
     } else {
       firmware.memory.start
     }

@@ -76,11 +76,11 @@ fn too_low(firmware: Firmware, layout: Layout, displaced: FrameId) -> TooLow {
 
 // The frame that a displaced one rests on, looking through any that are empty.
 fn bytes_beneath(firmware: Firmware, layout: Layout, displaced: FrameId) -> FrameId {
-  var place = layout.levels[displaced.level][displaced.function].highest
+  var place = layout.frame(displaced).highest
   loop {
     below = place.rests_on else panic("an address is aligned, and isn't before the memory")
     if firmware.functions[below.function].size > 0 { return below }
-    place = layout.levels[below.level][below.function].place(place.mode)
+    place = layout.frame(below).place(place.mode)
   }
 }
 

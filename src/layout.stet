@@ -41,11 +41,15 @@ pub type Frames = Map<FunctionId, Frame>
 
 pub data Layout { levels: List<Frames> }
 
-pub fn Layout.frame(self, id: FrameId) -> read Frame? { @levels[id.level].get(id.function) }
+// Returns none if the level can't reach the function.
+pub fn Layout.find_frame(self, id: FrameId) -> read Frame? { @levels[id.level].get(id.function) }
+
+// The frame has to exist, as it does if the id came from this layout.
+pub fn Layout.frame(self, id: FrameId) -> read Frame { @levels[id.level][id.function] }
 
 // The address just after a frame's last byte.
 pub fn Layout.end(self, firmware: Firmware, id: FrameId) -> Int {
-  @levels[id.level][id.function].highest.address + firmware.functions[id.function].size
+  @frame(id).highest.address + firmware.functions[id.function].size
 }
 
 spec fn ends_at(firmware: Firmware, layout: Layout, top: FrameId?, end: Int) -> Bool {

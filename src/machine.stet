@@ -93,7 +93,7 @@ pub fn Machine.enter(edit self, id: FrameId) {
     @is_damaged() == ((old self).is_damaged() or (old self).would_overlap(id))
   }
 
-  frame = @layout.frame(id) else fail @fault(id, :no_frame)
+  frame = @layout.find_frame(id) else fail @fault(id, :no_frame)
   offset = frame.highest.address - @firmware.memory.start
   size = @firmware.functions[id.function].size
   if not 0 <= offset <= @bytes.size - size { fail @fault(id, :outside_total) }

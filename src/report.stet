@@ -16,7 +16,7 @@ pub fn memory_map(firmware: Firmware, layout: Layout) -> Text {
   ]
   for id in by_address(firmware, layout) {
     function = firmware.functions[id.function]
-    frame = layout.levels[id.level][id.function]
+    frame = layout.frame(id)
     rows.push([
       hex(frame.highest.address),
       if function.size == 0 { "-" } else { hex(frame.highest.address + function.size - 1) },
@@ -96,11 +96,7 @@ fn by_address(firmware: Firmware, layout: Layout) -> List<FrameId> {
   }
 
   ids.sorted_by(id => {
-    (
-      layout.levels[id.level][id.function].highest.address,
-      id.level,
-      firmware.functions[id.function].name[..],
-    )
+    (layout.frame(id).highest.address, id.level, firmware.functions[id.function].name[..])
   })
 }
 

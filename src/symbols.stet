@@ -98,7 +98,7 @@ fn locations_of(firmware: Firmware, layout: Layout, function: FunctionId) -> Lis
       }
     }
 
-    frame = layout.frame(FrameId { level: at, function }) else continue
+    frame = layout.find_frame(FrameId { level: at, function }) else continue
     locations.push(Location { priority: level.priority, address: frame.highest.address })
   }
 
