@@ -118,19 +118,13 @@ pub fn behind_total(firmware: Firmware, layout: Layout) -> List<Step> {
     }
 
     place = layout.frame(id).place(mode)
-    floor = if place.rests_on is some(below) {
-      layout.frame(below).place(place.mode).address + firmware.functions[below.function].size
-    } else {
-      firmware.memory.start
-    }
-
     (is_entry, modes) = if place.rests_on is some(caller) and caller.level == id.level {
       (false, modes_that_call(firmware.functions[caller.function].calls, id.function))
     } else {
       (true, modes_that_call(firmware.levels[id.level].entries, id.function))
     }
 
-    steps.push(Step { id, is_entry, padding: place.address - floor, modes })
+    steps.push(Step { id, is_entry, padding: place.padding, modes })
     next = place.rests_on
     mode = place.mode
   }

@@ -158,7 +158,7 @@ spec fn is_end_in(
 }
 
 spec fn rests_on(firmware: Firmware, function: FunctionId, place: Place, floor: Floor) -> Bool {
-  place.rests_on == floor.top and is_first_fit(firmware, function, floor.address, place.address)
+  place.rests_on == floor.top and is_first_fit(firmware, function, floor.address, place)
 }
 
 // Each frame is an entry in all of its modes, and rests on the floor of one of them.
@@ -323,24 +323,24 @@ fn reserve(
     }
   }
 
-  address = first_fit(firmware.functions[function], floor.address)
+  declared = firmware.functions[function]
+  address = first_fit(declared, floor.address)
   place = Place { address, rests_on: floor.top, mode, padding: address - floor.address }
   edit frame = frames.get_or_insert(function, Frame { modes: BitSet.new(), highest: place })
   frame.modes.add(mode)
-  frame.highest.raise_to(place)
-  if firmware.functions[function].fixed_address is not none { frame.highest.tighten_to(place) }
-  if firmware.functions[function].size == 0 {
-    frame.by_mode.get_or_insert(mode, place).raise_to(place)
+  frame.highest.raise_to(place, declared)
+  if declared.size == 0 {
+    frame.by_mode.get_or_insert(mode, place).raise_to(place, declared)
   }
 }
 
-fn Place.raise_to(edit self, other: Place) {
-  if other.address > @address { self = other }
-}
-
-// Every floor beneath a fixed address gives that address, but the gap begins at the highest.
-fn Place.tighten_to(edit self, other: Place) {
-  if other.address == @address and other.padding < @padding { self = other }
+// Keeps the higher of two places for the function's frame. A tie decides only what the chain shows.
+// The gap beneath a fixed address can be any size, so that frame rests on the highest floor, and
+// its padding is the room that's really left. Any other is padded by less than its alignment, so
+// either floor explains its address, and it keeps the first.
+fn Place.raise_to(edit self, other: Place, function: Function) {
+  wins_tie = function.fixed_address is not none and other.padding < @padding
+  if other.address > @address or (other.address == @address and wins_tie) { self = other }
 }
 
 // An empty frame isn't aligned, since its padding would push up the frames above it for nothing.

@@ -1,6 +1,6 @@
 // The layout wastes nothing: it has frames only for what can run, and none could lie any lower.
 import ../firmware { Firmware, FunctionId, Mode }
-import ../layout { FrameId, Layout, lay_out }
+import ../layout { FrameId, Layout, Place, lay_out }
 import ./guarantees {
   address_of, can_be_active, can_follow, is_active_in, is_entry, keeps_apart, lies_below, place_of,
 }
@@ -120,7 +120,7 @@ pub proof fn layout_is_safe(firmware: Firmware) {
         }
       }
     } by {
-      guarantees.stack_rises(firmware, layout, mode, stack.frames, stack.frames.size)
+      guarantees.active_frames_never_share(firmware, mode, stack.frames)
     }
   }
 }
@@ -230,7 +230,7 @@ proof fn frame_is_forced(
       lower = layout.levels[below.level][below.function].place(place.mode)
       floor = lower.address + size_of(firmware, below.function)
       top_clears_stack(firmware, other, place.mode, frames, id, floor)
-      first_fit_is_lowest(firmware, other, id, floor, place.address)
+      first_fit_is_lowest(firmware, other, id, floor, place)
     }
   } else {
     prove leads_to(firmware, place.mode, Stack { frames: [id] }, id)
@@ -259,11 +259,11 @@ proof fn first_fit_is_lowest(
   other: Layout,
   id: FrameId,
   floor: Int,
-  address: Int,
+  place: Place,
 ) {
   require every frames in other.levels { are_aligned(firmware, frames) }
-  require is_first_fit(firmware, id.function, floor, address)
+  require is_first_fit(firmware, id.function, floor, place)
   require address_of(other, id) is some(other_address) and floor <= other_address
 
-  claim address_of(other, id) is some(other_address) and address <= other_address
+  claim address_of(other, id) is some(other_address) and place.address <= other_address
 }

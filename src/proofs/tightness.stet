@@ -5,10 +5,12 @@ import ../layout { FrameId, Frames, Place }
 import ./guarantees { allows, can_follow, is_entry }
 import ./stacking { agree_up_to, are_well_formed, only_grows, size_of }
 
-// The address is the floor, or the function's fixed address if that's higher, plus just the padding
-// that its alignment needs.
-pub spec fn is_first_fit(firmware: Firmware, id: FunctionId, floor: Int, address: Int) -> Bool {
+// The place is at the floor, or at the function's fixed address if that's higher, plus just what
+// its alignment needs. Its padding is all that lies between it and the floor.
+pub spec fn is_first_fit(firmware: Firmware, id: FunctionId, floor: Int, place: Place) -> Bool {
   function = firmware.functions.get(id) else return false
+  address = place.address
+  if place.padding != address - floor { return false }
   if function.size == 0 { return address == floor }
   least = if function.fixed_address is some(fixed) and fixed > floor { fixed } else { floor }
   least <= address < least + function.alignment and address % function.alignment == 0
@@ -41,7 +43,7 @@ pub spec fn rests_on_caller(
       firmware,
       id.function,
       lower.place(place.mode).address + size_of(firmware, caller.function),
-      place.address,
+      place,
     )
     and is_called_by(firmware, frames, caller.function, id.function, place.mode)
 }
@@ -98,7 +100,7 @@ pub spec fn calls_explain(
 // it rests on none, it's an entry's, at the start of the memory.
 pub spec fn is_held_up(firmware: Firmware, levels: [Frames], id: FrameId, place: Place) -> Bool {
   below = place.rests_on
-    else return is_first_fit(firmware, id.function, firmware.memory.start, place.address)
+    else return is_first_fit(firmware, id.function, firmware.memory.start, place)
       and is_entry(firmware, place.mode, id)
 
   below.level < levels.size
@@ -107,7 +109,7 @@ pub spec fn is_held_up(firmware: Firmware, levels: [Frames], id: FrameId, place:
       firmware,
       id.function,
       lower.place(place.mode).address + size_of(firmware, below.function),
-      place.address,
+      place,
     )
     and lower.modes.has(place.mode)
     and can_follow(firmware, place.mode, below, id)
