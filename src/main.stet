@@ -53,39 +53,40 @@ fn print(text: Str) {
 }
 
 fn run(options: Options) {
+  claim (fails Failure { fault: :check_failed, .. }) == (simulation.run failed _)
+
   input = read_input(options.file) catch e { fail Failure { fault: :read_failed, message: "{e}" } }
   firmware = description.read(input) catch e { fail Failure { fault: :refused, message: "{e}" } }
   placed = layout.lay_out(firmware)
   fixed.check(firmware, placed) catch e { fail Failure { fault: :refused, message: "{e}" } }
+  if not placed.fits(firmware) {
+    // The chain shows what has to shrink. A map is left out, so that nobody builds from it.
+    show_chain(report.longest_chain(firmware, placed), options)
+    fail Failure { fault: :refused, message: report.shortage(firmware, placed) }
+  }
+
   match options.emit {
     none => print_and_check(firmware, placed)
     some(form) => check_and_emit(firmware, placed, form, options.prefix else emit.default_prefix)
   }
 }
 
-fn print_and_check(firmware: Firmware, placed: Layout) {
-  claim (fails Failure { fault: :check_failed, .. }) == (simulation.run failed _)
-
-  chain = report.longest_chain(firmware, placed)
-  if not placed.fits(firmware) {
-    print(chain)  // It shows what has to shrink. A map is left out, so that nobody builds from it.
-    fail Failure { fault: :refused, message: report.shortage(firmware, placed) }
+// With --emit, standard output is for symbols alone.
+fn show_chain(chain: Str, options: Options) {
+  match options.emit {
+    none => print(chain)
+    some(_) => io.print_error(chain.trim_suffix("\n"))  // print_error adds a newline of its own.
   }
+}
 
-  print(report.memory_map(firmware, placed) + chain)
+fn print_and_check(firmware: Firmware, placed: Layout) {
+  print(report.memory_map(firmware, placed) + report.longest_chain(firmware, placed))
   call_count = check(firmware, placed)
   print("Checked: {call_count.with_noun("simulated call")} found every pattern intact\n")
 }
 
 // A build takes whatever is on standard output, so nothing goes there until nothing else can fail.
 fn check_and_emit(firmware: Firmware, placed: Layout, form: Form, prefix: Prefix) {
-  claim (fails Failure { fault: :check_failed, .. }) == (simulation.run failed _)
-
-  if not placed.fits(firmware) {
-    io.print_error(report.longest_chain(firmware, placed).trim_suffix("\n"))
-    fail Failure { fault: :refused, message: report.shortage(firmware, placed) }
-  }
-
   _ = check(firmware, placed)
   symbols = emit.text(firmware, placed, form, prefix) catch e {
     fail Failure { fault: :refused, message: "{e}" }
@@ -112,6 +113,27 @@ spec fn is_emitting() -> Bool {
   any cli.read<Options>(_, _, _, _, _) returned options { options.emit is not none }
 }
 
+// It's the layout that the proofs are about, it fits in the memory, and it keeps every `at`.
+spec fn is_usable(firmware: Firmware, placed: Layout) -> Bool {
+  any layout.lay_out(given) returned laid_out {
+    identical(given, firmware) and identical(laid_out, placed)
+  }
+    and placed.fits(firmware)
+    and fixed.keeps_addresses(firmware, placed)
+}
+
+spec fn has_been_mapped(firmware: Firmware, placed: Layout) -> Bool {
+  any report.memory_map(shown_firmware, shown) returned _ {
+    identical(shown_firmware, firmware) and identical(shown, placed)
+  }
+}
+
+spec fn has_passed_check(firmware: Firmware, placed: Layout) -> Bool {
+  any simulation.run(checked_firmware, checked, _) returned _ {
+    identical(checked_firmware, firmware) and identical(checked, placed)
+  }
+}
+
 fn main() -> u8 {
   // A failed check always ends the command with 4, and nothing else does.
   claim (result == 4) == (simulation.run failed _)
@@ -119,35 +141,19 @@ fn main() -> u8 {
   // Unless it's only asked for help, the command succeeds only after a check has passed.
   claim result != 0 or not run called or simulation.run returned _
 
-  // The layout that's printed is the one that the proofs are about, and it fits in the memory.
-  claim before report.memory_map(firmware, placed) {
-    any layout.lay_out(given) returned laid_out {
-      identical(given, firmware) and identical(laid_out, placed)
-    } and placed.fits(firmware)
-  }
-
-  // It's also the one that's checked, against its own total. With --emit, there's no map.
-  claim before simulation.run(firmware, placed, total) {
-    (is_emitting() or any report.memory_map(shown_firmware, shown) returned _ {
-      identical(shown_firmware, firmware) and identical(shown, placed)
-    }) and total == placed.total(firmware)
-  }
-
-  // Symbols are made only of the layout that the proofs are about, if it fits and has been checked.
-  claim before emit.text(firmware, placed, _, _) {
-    any layout.lay_out(given) returned laid_out {
-      identical(given, firmware) and identical(laid_out, placed)
-    }
-      and placed.fits(firmware)
-      and any simulation.run(checked_firmware, checked, _) returned _ {
-        identical(checked_firmware, firmware) and identical(checked, placed)
-      }
-  }
-
-  // No map, chain or symbol is made of a layout that has moved a function from its fixed address.
-  claim before report.memory_map(firmware, placed) { fixed.keeps_addresses(firmware, placed) }
+  // A chain is made even if the frames don't fit, but never if one has left its fixed address.
   claim before report.longest_chain(firmware, placed) { fixed.keeps_addresses(firmware, placed) }
-  claim before emit.text(firmware, placed, _, _) { fixed.keeps_addresses(firmware, placed) }
+
+  claim before report.memory_map(firmware, placed) { is_usable(firmware, placed) }
+
+  // The map's layout is the one that's checked, against its own total. With --emit, there's no map.
+  claim before simulation.run(firmware, placed, total) {
+    (is_emitting() or has_been_mapped(firmware, placed)) and total == placed.total(firmware)
+  }
+
+  claim before emit.text(firmware, placed, _, _) {
+    is_usable(firmware, placed) and has_passed_check(firmware, placed)
+  }
 
   // With --emit, only those symbols are printed, and the command succeeds only if they were.
   claim before print(printed) {
