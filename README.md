@@ -1,44 +1,106 @@
 # Overlaid Frames for Controllers
 
-`overlay` gives each function's working storage a fixed address, for controllers that have no heap
-and little room for a stack. Frames share bytes wherever the call graph, the interrupt priorities and
-the operating modes rule out their being in use together. It prints the memory map and the chain of
-calls that sets its size, and then checks the layout with simulated calls that write patterned bytes.
-With `--emit`, it prints the addresses as symbols for the firmware's build.
+`overlay` is for engineers who write firmware for small controllers, which have no heap and little room
+for a stack. It gives each function's local storage, called its *frame*, a fixed address. Frames that
+can never be in use together share their bytes, so the firmware needs less memory.
 
-    stet release -o out/overlay       # builds it
-    out/overlay examples/brakes.txt   # with no file, it reads standard input
+You describe the functions, who calls whom, the interrupts and the operating modes. The command prints
+a memory map and the chain of calls that sets its size, and then checks the map with simulated calls.
+It can also print the addresses as symbols for [the firmware's build](#building-the-firmware).
 
-That prints:
+## A first example
+This description is in [examples/brakes.txt](examples/brakes.txt):
 
-    Memory map
-     First    Last  Bytes  Overlay                           Priority  Function        Modes
-    0x2000  0x2007      8  ###.............................         0  main            (all)
-    0x2008  0x201f     24  ...#########....................         0  control         driving
-    0x2008  0x202f     40  ...################.............         0  self_test       diagnostics
-    0x2020  0x202f     16  ............#######.............         0  filter          driving
-    0x2030  0x2035      6  ...................##...........         0  checksum        diagnostics
-    0x2030  0x203b     12  ...................#####........         2  wheel_pulse     driving
-    0x2036  0x2049     20  .....................########...         1  tester_request  diagnostics
-    0x203c  0x204b     16  ........................######..         2  filter          driving
-    0x204a  0x204f      6  .............................###         1  checksum        diagnostics
-    Never called, so no frame: old_logger
+```text
+# A brake controller, which is either driving or being diagnosed in a workshop.
+memory 0x2000 0x207f
+modes driving diagnostics
 
-    Total: 80 bytes, from 0x2000 to 0x204f
+function main 8
+function control 24 align 4
+function filter 16 align 4
+function self_test 40
+function checksum 6
+function wheel_pulse 12 align 2
+function tester_request 20
+function old_logger 32
 
-    Chain that sets the total
-    Padding  Bytes  Sum  Step
-          0      8    8  start main
-          0     40   48    -> self_test in diagnostics
-          0      6   54    -> checksum
-          0     20   74  interrupt tester_request priority 1 in diagnostics
-          0      6   80    -> checksum
+start main
+call main -> control in driving
+call main -> self_test in diagnostics
+call control -> filter
+call self_test -> checksum
 
-    Checked: 3,364 simulated calls found every pattern intact
+# Only main is in progress at these switches, so control and self_test can still share bytes.
+switch main to diagnostics in driving
+switch main to driving
+
+interrupt tester_request priority 1 in diagnostics
+call tester_request -> checksum
+
+interrupt wheel_pulse priority 2 in driving
+call wheel_pulse -> filter
+```
+
+From the top of this project, build the command and run it on that file. The first build takes a
+minute or two, since it runs the proofs and the tests. With no file, the command reads standard input.
+
+```sh
+stet release -o out/overlay
+out/overlay examples/brakes.txt
+```
+
+The second line prints:
+
+```text
+Memory map
+ First    Last  Bytes  Overlay                           Priority  Function        Modes
+0x2000  0x2007      8  ###.............................         0  main            (all)
+0x2008  0x201f     24  ...#########....................         0  control         driving
+0x2008  0x202f     40  ...################.............         0  self_test       diagnostics
+0x2020  0x202f     16  ............#######.............         0  filter          driving
+0x2030  0x2035      6  ...................##...........         0  checksum        diagnostics
+0x2030  0x203b     12  ...................#####........         2  wheel_pulse     driving
+0x2036  0x2049     20  .....................########...         1  tester_request  diagnostics
+0x203c  0x204b     16  ........................######..         2  filter          driving
+0x204a  0x204f      6  .............................###         1  checksum        diagnostics
+Never called, so no frame: old_logger
+
+Total: 80 bytes, from 0x2000 to 0x204f
+
+Chain that sets the total
+Padding  Bytes  Sum  Step
+      0      8    8  start main
+      0     40   48    -> self_test in diagnostics
+      0      6   54    -> checksum
+      0     20   74  interrupt tester_request priority 1 in diagnostics
+      0      6   80    -> checksum
+
+Checked: 3,364 simulated calls found every pattern intact
+```
+
+Each row of the map is a frame, and the Overlay column draws where it lies. `control` and `self_test`
+both begin at 0x2008, since they never run together. `filter` has two frames, since an interrupt can
+call it while `control`'s call is in progress. The nine frames add up to 148 bytes, but fit in 80. To
+need less, shrink a function in the chain.
+
+## What you can rely on
+These things are **proved**, for every description:
+- Two frames that can be in use together never share a byte, even while the mode is switched.
+- Recursion never gets through, and a cycle that's named is really there.
+- The total reaches exactly to the highest byte used, and the chain adds up to it.
+- A map or symbols are made only if the frames fit in the memory, and each address that you fixed is kept.
+- The symbols' addresses are the map's.
+
+These are **only tested**: reading your description, writing the answers out as text, that the command
+finishes without crashing, and this page's advice on compiling and linking.
+
+Nothing checks that the description is true of your firmware, so read the [limits](#limits). The
+[full account](#whats-proved-in-detail) of the proofs and the tests comes after them.
 
 ## Describing the firmware
 The lines can come in any order, and `#` begins a comment. Numbers are decimal, or hexadecimal after
-`0x`. [examples/brakes.txt](examples/brakes.txt) has every kind of line.
+`0x`. The example above has every kind of line.
 
 | Line | Meaning |
 |-|-|
@@ -342,7 +404,7 @@ The symbols don't suit every build.
   `-fno-pie`, at `-O0` to `-O3`, `-Os`, `-Oz`, `-Og` and `-Ofast`. Nothing is promised of any other
   compiler, linker or processor.
 
-## What's proved
+## What's proved, in detail
 The proofs cover the steps between reading and printing: adding the switches' modes, sorting the calls,
 and working out the layout, the chain and the symbols. Reading the description, passing all of it to
 those steps, and printing their answers are only tested.
@@ -419,3 +481,22 @@ those steps, and printing their answers are only tested.
 - That the simulated calls write the last byte of the total is checked on each run.
 - It's tested, and not proved, that the command finishes, doesn't crash, and prints a map whenever a
   good description's frames fit.
+
+## Finding your way in the code
+`run` in src/main.stet takes a description through these steps, whose files are in src/.
+
+| Step | The code that runs | What only proves, in src/proofs/ |
+|-|-|-|
+| Read the description | description.stet | |
+| Add the modes that switches call for | switches.stet, then switch_search.stet | switch_search.stet, needed_modes.stet, across_switches.stet |
+| Sort the calls, and refuse recursion | firmware.stet, then call_order.stet | as_declared.stet |
+| Place the frames | layout.stet | stacking.stet and guarantees.stet for no sharing, tightness.stet and lowest.stet for no waste |
+| Refuse an `at` that can't be kept | fixed.stet, then reentry.stet | refusals.stet |
+| Print the map and the chain | report.stet, then chain.stet | |
+| Check the layout | simulation.stet, then machine.stet | |
+| Print the symbols | emit.stet, then symbols.stet | |
+
+A module's own claims are in its file, and its tests are beside it. src/sketch.tests is the slow model
+that many of them compare with. The tests in src/end_to_end/ run the whole command on a simulated
+machine, and the scripts in test/ run the built one. Three of those scripts take examples from this page.
+To check a change, run `stet prove --thorough`, and then `stet test --thorough --scripts`.
