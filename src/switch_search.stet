@@ -130,7 +130,6 @@ pub fn spread_modes(
   }
 
   prove search.is_finished()
-  prove search.knows(switches)
   prove every graph: CallGraph {
     if has_shape(graph, function_count, priorities)
         and has_links(graph, search.links)

@@ -1,5 +1,5 @@
 // Decides which symbols a firmware's build gets for each function, and what they stand for.
-import ./firmware { Firmware, FunctionId, priorities_rise }
+import ./firmware { Firmware, FunctionId }
 import ./fixed { keeps_addresses }
 import ./layout { FrameId, Layout }
 import ./proofs/guarantees { address_of }
@@ -89,7 +89,6 @@ fn locations_of(firmware: Firmware, layout: Layout, function: FunctionId) -> Lis
   claim lists_frames(firmware, layout, function, result)
   claim have_rising_priorities(result)
 
-  proof priorities_rise(firmware)
   var locations = List<Location>()
   for at, level in firmware.levels {
     invariant every location: Location {
